@@ -1,0 +1,21 @@
+# Notes
+
+## Open questions
+- **Should tidying keep a setting that only matters to later edits?** "Makes no difference" is read
+  as "no path's value depends on it now". So tidying removes the settings that a pin overrules, and
+  they don't come back when the pin is lifted. It also removes a pin that repeats the value from
+  above it, and a later setting beneath that path is then not overruled. `tidy` returns all that it
+  removed, so a caller can put any of it back.
+- **Does a barrier stop a pin from above?** No. "The shallowest pin wins" is read as having no
+  exceptions.
+- **Has a path changed if it gets the same value from a different place?** No. Reports and tidying
+  go by values alone, so tidying may change which path a lookup names.
+
+## Rules that must always hold
+1. If there's a pin on my path or above it, I get the shallowest one's value, whatever else is set.
+2. Otherwise the nearest setting on my path or above it decides, and a barrier leaves me no value.
+   A lookup names the path that decided.
+3. An edit changes the setting on its own path, and no other setting.
+4. An edit's report covers every path whose value changed, and no path whose value didn't.
+5. Tidying changes no path's value, even for a path that I never mentioned.
+6. After tidying, every setting that's left makes a difference.
