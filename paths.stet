@@ -1,0 +1,68 @@
+// Paths in a hierarchy, such as "/app/db". They have nothing to do with a file system.
+
+import type_parts { Nothing }
+
+// A list of names, which is empty for the root. A string literal can stand for one.
+//
+// The key has a slash before the first name and after each one, as in "/app/db/". So a path
+// contains another exactly when the other's key starts with its own, and when keys are sorted, each
+// is followed by all the ones beneath it.
+pub type TreePath { internal readonly key: Text }
+
+TreePath is Ordered
+
+pub TreePath is Shown {
+  fn text(self) -> Text { "/{@names().join("/")}" }
+}
+
+pub TreePath is FromLiteral<()> {
+  fn plan(pieces: [Str], _known: [Nothing?]) -> TreePath fails Refused {
+    TreePath.parse(pieces[0]) catch e { fail Refused { message: "{e}" } }
+  }
+
+  fn fill(plan: TreePath, .._holes: ()) -> TreePath { plan }
+}
+
+pub data InvalidName { name: Text }
+
+pub InvalidName is Shown {
+  fn text(self) -> Text { "\"{@name}\" can't be a name in a path" }
+}
+
+// The path that contains all others.
+pub fn TreePath.root() -> TreePath { TreePath { key: "/" } }
+
+// Splits the text into names. Separators that are doubled, or are at either end, are ignored.
+pub fn TreePath.parse(text: Str, separator: Ascii = '/') -> TreePath fails InvalidName {
+  var path = TreePath.root()
+  for name in text.split(separator) {
+    if not name.is_empty() { path = path.child(name) }
+  }
+
+  path
+}
+
+// The path that's exactly one level down, so it's safe to pass a name that came from outside.
+pub fn TreePath.child(take self, name: Str) -> TreePath fails InvalidName {
+  if not is_name(name) { fail InvalidName { name } }
+
+  var key = take @key
+  key.add(name)
+  key.push('/')
+  TreePath { key }
+}
+
+// If ".." were a name like any other, "/public/../secret" would inherit from "/public".
+fn is_name(name: Str) -> Bool { name is not "" | "." | ".." and not name.has('/') }
+
+// The path that's one level up, or none for the root.
+pub fn TreePath.parent(self) -> TreePath? {
+  slash = try @key.bytes[..@key.size - 1].find_last('/')
+  TreePath { key: @key[..slash + 1] }
+}
+
+// The path's names, from the top down.
+pub fn TreePath.names(self) -> List<Str> { @key.split('/').filter(name => not name.is_empty()) }
+
+// Whether the other path is this one, or is beneath it.
+pub fn TreePath.contains(self, other: TreePath) -> Bool { other.key.starts_with(@key) }
