@@ -66,3 +66,6 @@ pub fn TreePath.names(self) -> List<Str> { @key.split('/').filter(name => not na
 
 // Whether the other path is this one, or is beneath it.
 pub fn TreePath.contains(self, other: TreePath) -> Bool { other.key.starts_with(@key) }
+
+// The path that a key came from.
+internal fn TreePath.of_key(take key: Text) -> TreePath { TreePath { key } }

@@ -1,0 +1,57 @@
+// A slow, plain version of the rules in SPEC.md, which calls none of the package's code.
+
+// Both of the longer names start with the short one. "a-" sorts before "a/", and "ab" after it.
+pub table Name | spelling: Str {
+  short        | "a"
+  dashed       | "a-"
+  longer       | "ab"
+}
+
+pub type Place = List<Name> where it.size <= 3
+pub type Color = red | blue
+pub type Action = set(Color) | block | pin(Color) | clear
+pub data Edit { place: Place, action: Action }
+
+// The last action on each path, which is a list of names.
+pub data Model { actions: Map<List<Text>, Action> = Map() }
+
+pub fn Edit.names(self) -> List<Text> { @place.map(name => "{name.spelling}") }
+
+pub fn Model.apply(edit self, step: Edit) { @actions[step.names()] = step.action }
+
+pub fn Model.action_at(self, names: [Text]) -> Action { @actions.get(names) else :clear }
+
+// "The shallowest pin wins, and otherwise the nearest setting or barrier decides."
+pub fn Model.source(self, names: [Text]) -> List<Text>? {
+  for depth in 0..=names.size {
+    if @action_at(names[..depth]) is :pin(_) { return names[..depth] }
+  }
+
+  for depth in reverse 0..=names.size {
+    if @action_at(names[..depth]) is not :clear { return names[..depth] }
+  }
+
+  none
+}
+
+pub fn Model.value(self, names: [Text]) -> Color? {
+  match @action_at(try @source(names)) {
+    :set(color) | :pin(color) => color
+    :block | :clear => none
+  }
+}
+
+// The paths that are worth looking at: each one that's edited, all those above it, and a child of
+// each of those that's never mentioned.
+pub fn probes(edits: [Edit]) -> List<List<Text>> {
+  var found = Set<List<Text>>()
+  for step in edits {
+    names = step.names()
+    for depth in 0..=names.size {
+      found.add(names[..depth])
+      found.add(names[..depth] + ["unmentioned"])
+    }
+  }
+
+  found.keys()
+}
