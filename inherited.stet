@@ -6,10 +6,14 @@ pub module
 
 import sorted { SortedMap }
 
+import ./outlines { Outline }
 import ./paths
+import ./reports
 
 pub type TreePath = paths.TreePath
 pub type InvalidName = paths.InvalidName
+pub type Report<V> = reports.Report<V>
+pub type Subtree<V> = reports.Subtree<V>
 
 // What's set on one path.
 pub type Setting<V> =
@@ -36,7 +40,7 @@ pub fn PathMap.new() -> PathMap<V> { PathMap { settings: SortedMap.new() } }
 pub fn PathMap.get(self, path: TreePath) -> read V? {
   from self
 
-  (try @settings.get(try @deciding_key(path))).given()
+  (try @deciding_setting(path)).given()
 }
 
 // The setting that decides the path's value, and where it is. It's none if nothing is set on the
@@ -44,6 +48,12 @@ pub fn PathMap.get(self, path: TreePath) -> read V? {
 pub fn PathMap.lookup(self, path: TreePath) -> Entry<V>? {
   key = try @deciding_key(path)
   Entry { path: TreePath.of_key(key), setting: try @settings.get(key) }
+}
+
+fn PathMap.deciding_setting(self, path: TreePath) -> read Setting<V>? {
+  from self
+
+  @settings.get(try @deciding_key(path))
 }
 
 fn PathMap.deciding_key(self, path: TreePath) -> Str? {
@@ -74,22 +84,55 @@ pub fn PathMap.entries(self) -> List<Entry<V>> {
 }
 
 // Gives the path a value, which the paths beneath it inherit.
-pub fn PathMap.set(edit self, path: TreePath, take value: V) { @put(path, :value(value)) }
+pub fn PathMap.set(edit self, path: TreePath, take value: V) -> ignorable Report<V> {
+  @put(path, :value(value))
+}
 
 // Stops the path, and those beneath it, from inheriting anything but a pin from above.
-pub fn PathMap.block(edit self, path: TreePath) { @put(path, :barrier) }
+pub fn PathMap.block(edit self, path: TreePath) -> ignorable Report<V> { @put(path, :barrier) }
 
 // Gives the path a value that overrules the settings beneath it. They're kept, and apply again once
 // the pin is cleared or replaced.
-pub fn PathMap.pin(edit self, path: TreePath, take value: V) { @put(path, :pin(value)) }
+pub fn PathMap.pin(edit self, path: TreePath, take value: V) -> ignorable Report<V> {
+  @put(path, :pin(value))
+}
 
 // Removes the path's own setting, if it has one.
-pub fn PathMap.clear(edit self, path: TreePath) { @put(path, none) }
+pub fn PathMap.clear(edit self, path: TreePath) -> ignorable Report<V> { @put(path, none) }
 
-// Replaces the path's own setting, or removes it if given none. Every edit goes through here.
-pub fn PathMap.put(edit self, path: TreePath, take setting: Setting<V>?) {
+// Replaces the path's own setting, or removes it if given none, and reports the paths whose values
+// changed. It visits each setting beneath the path.
+pub fn PathMap.put(edit self, path: TreePath, take setting: Setting<V>?) -> ignorable Report<V> {
+  outline = @outline(path)
+  before = @values(outline)
   match take setting {
     some(given) => _ = @settings.put(path.key, given)
     none => _ = @settings.remove(path.key)
   }
+
+  reports.compare(outline, before, @values(outline))
+}
+
+// The top path, and each one beneath it that has a setting.
+fn PathMap.outline(self, top: TreePath) -> Outline {
+  var listed: List<TreePath> = [top]
+  for entry in sorted.with_prefix(@settings.iter(), top.key) {
+    if entry.key != top.key { listed.push(TreePath.of_key(entry.key)) }
+  }
+
+  Outline.new(listed)
+}
+
+// What `get` returns for each of the outline's paths, without starting from the root each time.
+fn PathMap.values(self, outline: Outline) -> List<V?> {
+  var deciders = List<read Setting<V>?>()
+  for at, path in outline.paths {
+    deciders.push(match outline.parents[at] {
+      none => @deciding_setting(path)
+      some(parent) if deciders[parent] is some(:pin(_)) => deciders[parent]
+      some(_) => @setting_at(path)
+    })
+  }
+
+  deciders.map(decider => copy decider?.given())
 }

@@ -1,6 +1,6 @@
 // Makes the model's edits on a real map.
 
-import inherited { PathMap, TreePath }
+import inherited { PathMap, Report, TreePath }
 
 import ./model { Color, Edit, Model }
 
@@ -8,7 +8,7 @@ pub fn path_of(names: [Text]) -> TreePath {
   TreePath.parse(names.join("/")) catch _ { panic("the model's names are valid") }
 }
 
-pub fn apply(edit map: PathMap<Color>, step: Edit) {
+pub fn apply(edit map: PathMap<Color>, step: Edit) -> Report<Color> {
   path = path_of(step.names())
   match step.action {
     :set(color) => map.set(path, color)
@@ -21,7 +21,7 @@ pub fn apply(edit map: PathMap<Color>, step: Edit) {
 pub fn build(edits: [Edit]) -> (PathMap<Color>, Model) {
   var map = PathMap<Color>.new(), plain = Model {}
   for step in edits {
-    apply(edit map, step)
+    _ = apply(edit map, step)
     plain.apply(step)
   }
 

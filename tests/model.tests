@@ -55,3 +55,16 @@ pub fn probes(edits: [Edit]) -> List<List<Text>> {
 
   found.keys()
 }
+
+pub const actions: List<Action> = [:set(:red), :set(:blue), :block, :pin(:red), :pin(:blue), :clear]
+
+// Every way to set up a chain of three paths, with a gap in it, and a branch beside them.
+pub fn small_worlds() -> List<List<Edit>> {
+  places: List<Place> = [[], [:short], [:short, :short, :short], [:longer]]
+  var worlds: List<List<Edit>> = [[]]
+  for place in places {
+    worlds = worlds.flat_map(edits => actions.map(action => edits + [Edit { place, action }]))
+  }
+
+  worlds
+}

@@ -1,0 +1,94 @@
+import inherited { PathMap, Report, Subtree }
+
+import ./helpers { apply, build, path_of }
+import ./model { Color, Edit, Model, actions, probes, small_worlds }
+
+test "a report leaves out the subtrees that have their own settings" {
+  var map = PathMap<Int>.new()
+  map.set("/a/b", 2)
+  map.set("/a/b/c", 3)
+  map.block("/a/d/e")
+  map.set("/ab", 4)
+  expect map.set("/a", 1).subtrees
+    == [Subtree { root: "/a", exceptions: ["/a/b", "/a/d/e"], before: none, after: 1 }]
+}
+
+test "an edit that changes no value has an empty report" {
+  var map = PathMap<Int>.new()
+  expect map.block("/a").is_empty()
+  expect map.clear("/b").is_empty()
+  map.set("/", 1)
+  expect map.set("/b", 1).is_empty()
+  expect map.pin("/b", 1).is_empty()
+  expect map.pin("/b/c", 2).is_empty()
+}
+
+test "a pin's report can start again inside an exception" {
+  var map = PathMap<Int>.new()
+  map.set("/a/b", 1)
+  map.set("/a/b/c", 2)
+  map.set("/a/b/c/d", 2)
+  expect map.pin("/a", 1).subtrees == [
+    Subtree { root: "/a", exceptions: ["/a/b"], before: none, after: 1 },
+    Subtree { root: "/a/b/c", exceptions: [], before: 2, after: 1 },
+  ]
+}
+
+test "lifting a pin hands over to the next one down" {
+  var map = PathMap<Int>.new()
+  map.pin("/", 1)
+  map.pin("/a", 2)
+  map.set("/a/b", 1)
+  expect map.set("/", 1).subtrees == [Subtree { root: "/a", exceptions: [], before: 1, after: 2 }]
+}
+
+test "each edit's report agrees with the model" (edits: [Edit]) {
+  var map = PathMap<Color>.new(), plain = Model {}
+  places = probes(edits)
+  for step in edits { check_edit(edit map, edit plain, step, places) }
+}
+
+test "every edit of every small map agrees with the model" {
+  for edits in small_worlds() {
+    (map, plain) = build(edits)
+    places = probes(edits)
+    for earlier in edits {
+      for action in actions {
+        var edited = copy map, edited_plain = copy plain
+        check_edit(edit edited, edit edited_plain, Edit { ..earlier, action }, places)
+      }
+    }
+  }
+}
+
+fn check_edit(edit map: PathMap<Color>, edit plain: Model, step: Edit, places: [List<Text>]) {
+  was = copy plain
+  plain.apply(step)
+  report = apply(edit map, step)
+  for names in places {
+    path = path_of(names)
+    (before, after) = (was.value(names), plain.value(names))
+    expect report.covers(path) == (before != after)
+
+    covering = report.subtrees.filter(subtree => subtree.covers(path))
+    expect covering.size <= 1
+    expect covering.all(subtree => subtree.before == before and subtree.after == after)
+  }
+
+  check_is_concise(report)
+}
+
+// No subtree is empty, no exception is needless, and no two subtrees could be joined.
+fn check_is_concise(report: Report<Color>) {
+  expect report.subtrees.map(subtree => subtree.root).is_sorted()
+  for subtree in report.subtrees {
+    expect subtree.covers(subtree.root) and subtree.exceptions.is_sorted()
+    for exception in subtree.exceptions {
+      expect subtree.covers(exception.parent() else panic("the root is an exception"))
+      expect subtree.exceptions.count(other => other == exception) == 1
+      expect not report.subtrees.any(inner => {
+        inner.root == exception and inner.before == subtree.before and inner.after == subtree.after
+      })
+    }
+  }
+}
