@@ -113,6 +113,22 @@ pub fn PathMap.put(edit self, path: TreePath, take setting: Setting<V>?) -> igno
   reports.compare(outline, before, @values(outline))
 }
 
+// Removes the settings that make no difference to any path's value now, and returns them in the
+// order of `entries`. That includes those that a pin overrules, and a pin that repeats the value
+// from above it, though either could have mattered to a later edit.
+pub fn PathMap.tidy(edit self) -> ignorable List<Entry<V>> {
+  outline = @outline(TreePath.root())
+  values = @values(outline)
+  var removed = List<Entry<V>>()
+  for at, path in outline.paths {
+    from_above = if outline.parents[at] is some(parent) { values[parent] } else { none }
+    if values[at] != from_above { continue }
+    if @settings.remove(path.key) is some(setting) { removed.push(Entry { path, setting }) }
+  }
+
+  removed
+}
+
 // The top path, and each one beneath it that has a setting.
 fn PathMap.outline(self, top: TreePath) -> Outline {
   var listed: List<TreePath> = [top]
