@@ -1,0 +1,30 @@
+// Times the package on a map of a million settings, and on a very deep one.
+
+import inherited { PathMap, TreePath }
+
+fn timed<E>(title: Str, work: fn() -> Int fails E) fails E {
+  start = Clock.monotonic()
+  count = work()
+  Console.print("{title}: {count.with_commas()} in {(Clock.monotonic() - start).ms()} ms")
+}
+
+fn exercise(paths: [TreePath]) {
+  var map = PathMap<Int>.new()
+  timed("  edits", () => {
+    for at, path in paths { map.set(path, at % 3) }
+    paths.size
+  })
+
+  timed("  lookups", () => paths.count(path => map.get(path) is not none))
+  timed("  exceptions to an edit of the root", () => map.set("/", 0).subtrees[0].exceptions.size)
+  timed("  subtrees changed by a pin", () => map.pin("/", 0).subtrees.size)
+  timed("  settings tidied away", () => map.tidy().size)
+}
+
+fn main() {
+  Console.print("Wide")
+  exercise(List.filled_by(1_000_000, n => TreePath.parse("/srv/{n % 100}/{n / 100 % 100}/{n}")))
+
+  Console.print("Deep")
+  exercise(List.filled_by(2000, depth => TreePath.parse("/a".repeat(depth + 1))))
+}
