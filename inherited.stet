@@ -40,32 +40,30 @@ pub fn PathMap.new() -> PathMap<V> { PathMap { settings: SortedMap.new() } }
 pub fn PathMap.get(self, path: TreePath) -> read V? {
   from self
 
-  (try @deciding_setting(path)).given()
+  (try @decision(path)).setting.given()
 }
 
 // The setting that decides the path's value, and where it is. It's none if nothing is set on the
 // path or above it.
 pub fn PathMap.lookup(self, path: TreePath) -> Entry<V>? {
-  key = try @deciding_key(path)
-  Entry { path: TreePath.of_key(key), setting: try @settings.get(key) }
+  found = try @decision(path)
+  Entry { path: TreePath.of_key(path.key[..found.key_size]), setting: found.setting }
 }
 
-fn PathMap.deciding_setting(self, path: TreePath) -> read Setting<V>? {
+// A deciding setting. Its key is the first `key_size` bytes of the key that was looked up.
+data Decision<V> { key_size: Size, setting: read Setting<V> }
+
+fn PathMap.decision(self, path: TreePath) -> Decision<V>? {
   from self
 
-  @settings.get(try @deciding_key(path))
-}
-
-fn PathMap.deciding_key(self, path: TreePath) -> Str? {
-  from path
-
-  var nearest: Str? = none
+  var nearest: Decision<V>? = none
+  var key = ""  // This grows in place, since a search by a slice would copy it at every level.
   for at, byte in path.key.bytes {
     if byte != '/' { continue }
-    key = path.key[..at + 1]
+    key.add(path.key[key.size..at + 1])
     setting = @settings.get(key) else continue
-    if setting is :pin(_) { return key }
-    nearest = key
+    nearest = Decision { key_size: key.size, setting }
+    if setting is :pin(_) { break }
   }
 
   nearest
@@ -144,7 +142,7 @@ fn PathMap.values(self, outline: Outline) -> List<V?> {
   var deciders = List<read Setting<V>?>()
   for at, path in outline.paths {
     deciders.push(match outline.parents[at] {
-      none => @deciding_setting(path)
+      none => @decision(path)?.setting
       some(parent) if deciders[parent] is some(:pin(_)) => deciders[parent]
       some(_) => @setting_at(path)
     })
