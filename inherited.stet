@@ -4,6 +4,8 @@
 
 pub module
 
+part proofs/lookups
+
 import sorted { SortedMap }
 
 import ./outlines { Outline }
@@ -33,12 +35,19 @@ pub fn Setting.given(self) -> read V? {
 pub data Entry<V> { path: TreePath, setting: Setting<V> }
 
 pub type PathMap<V: Equal + Copy + Owned> { settings: SortedMap<Text, Setting<V>> }
+  claim @settings.is_valid()
+  claim every entry in @settings.entries() { paths.is_key(entry.key) }
 
-pub fn PathMap.new() -> PathMap<V> { PathMap { settings: SortedMap.new() } }
+pub fn PathMap.new() -> PathMap<V> {
+  claim every path: TreePath { result.setting_at(path) is none }
+
+  PathMap { settings: SortedMap.new() }
+}
 
 // The path's effective value.
 pub fn PathMap.get(self, path: TreePath) -> read V? {
   from self
+  claim identical(result, @value_of(path.key))
 
   (try @decision(path)).setting.given()
 }
@@ -46,8 +55,35 @@ pub fn PathMap.get(self, path: TreePath) -> read V? {
 // The setting that decides the path's value, and where it is. It's none if nothing is set on the
 // path or above it.
 pub fn PathMap.lookup(self, path: TreePath) -> Entry<V>? {
+  claim if result is some(found) {
+    @decides(found.path, path) and identical(@setting_at(found.path), some(found.setting))
+  } else {
+    every other: TreePath {
+      if other.contains(path) { @setting_at(other) is none }
+    }
+  }
+
+  claim match result?.setting {
+    some(:value(value) | :pin(value)) => identical(@get(path), some(value))
+    some(:barrier) | none => @get(path) is none
+  }
+
+  proof @source_decides(path.key)
   found = try @decision(path)
   Entry { path: TreePath.of_key(path.key[..found.key_size]), setting: found.setting }
+}
+
+// The shallowest pin wins, and otherwise the nearest setting decides.
+pub spec fn PathMap.decides(self, source: TreePath, path: TreePath) -> Bool {
+  source.contains(path) and @setting_at(source) is some(setting) and every other: TreePath {
+    if other.contains(path) and @setting_at(other) is some(rival) {
+      if rival is :pin(_) {
+        setting is :pin(_) and source.contains(other)
+      } else {
+        setting is :pin(_) or other.contains(source)
+      }
+    }
+  }
 }
 
 // A deciding setting. Its key is the first `key_size` bytes of the key that was looked up.
@@ -55,15 +91,25 @@ data Decision<V> { key_size: Size, setting: read Setting<V> }
 
 fn PathMap.decision(self, path: TreePath) -> Decision<V>? {
   from self
+  claim identical(result?.setting, @ruling(path.key))
+  claim (result?.key_size else 0) == @source_size(path.key)
 
   var nearest: Decision<V>? = none
   var key = ""  // This grows in place, since a search by a slice would copy it at every level.
   for at, byte in path.key.bytes {
+    invariant key.size <= at and key.bytes == path.key.bytes[..key.size]
+    invariant identical(nearest?.setting, @ruling(path.key.bytes[..at]))
+      and nearest?.setting is not some(:pin(_))
+    invariant (nearest?.key_size else 0) == @source_size(path.key.bytes[..at])
+
     if byte != '/' { continue }
     key.add(path.key[key.size..at + 1])
     setting = @settings.get(key) else continue
     nearest = Decision { key_size: key.size, setting }
-    if setting is :pin(_) { break }
+    if setting is :pin(_) {
+      proof @pin_reaches(key, path.key)
+      break
+    }
   }
 
   nearest
@@ -72,6 +118,7 @@ fn PathMap.decision(self, path: TreePath) -> Decision<V>? {
 // What's set on this very path, even if a pin overrules it.
 pub fn PathMap.setting_at(self, path: TreePath) -> read Setting<V>? {
   from self
+  claim identical(result, @stored(path.key))
 
   @settings.get(path.key)
 }

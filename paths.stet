@@ -8,6 +8,7 @@ import type_parts { Nothing }
 // contains another exactly when the other's key starts with its own, and when keys are sorted, each
 // is followed by all the ones beneath it.
 pub type TreePath { internal readonly key: Text }
+  claim is_key(@key)
 
 TreePath is Ordered
 
@@ -68,4 +69,12 @@ pub fn TreePath.names(self) -> List<Str> { @key.split('/').filter(name => not na
 pub fn TreePath.contains(self, other: TreePath) -> Bool { other.key.starts_with(@key) }
 
 // The path that a key came from.
-internal fn TreePath.of_key(take key: Text) -> TreePath { TreePath { key } }
+internal fn TreePath.of_key(take key: Text) -> TreePath {
+  proved require is_key(key)
+
+  TreePath { key }
+}
+
+internal spec fn is_key(key: [u8]) -> Bool {
+  key.size > 0 and key[0] == '/' and key[key.size - 1] == '/'
+}

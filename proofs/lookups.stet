@@ -1,0 +1,56 @@
+// Describes a lookup one byte of the key at a time, which suits proofs by induction.
+
+part of inherited
+
+// The setting that has this key. Most runs of bytes aren't a key at all.
+spec fn PathMap.stored(self, key: [u8]) -> Setting<V>? {
+  claim if result is not none { paths.is_key(key) }
+
+  if key.size <= 1 << 48 and is_utf8(key) { @settings.value_of(key) } else { none }
+}
+
+// The setting that decides a key's value.
+spec fn PathMap.ruling(self, key: [u8]) -> Setting<V>? {
+  if key.is_empty() { return none }
+  above = @ruling(key[..key.size - 1])
+  if above is some(:pin(_)) or @stored(key) is none { above } else { @stored(key) }
+}
+
+// The size of that setting's key, or 0 if there's none.
+spec fn PathMap.source_size(self, key: [u8]) -> Int {
+  claim 0 <= result <= key.size
+
+  if key.is_empty() { return 0 }
+  above = key[..key.size - 1]
+  if @ruling(above) is some(:pin(_)) or @stored(key) is none {
+    @source_size(above)
+  } else {
+    key.size
+  }
+}
+
+spec fn PathMap.value_of(self, key: [u8]) -> V? {
+  match @ruling(key) {
+    some(:value(value) | :pin(value)) => value
+    some(:barrier) | none => none
+  }
+}
+
+proof fn PathMap.pin_reaches(self, above: [u8], key: [u8]) {
+  require above.is_prefix_of(key), @ruling(above) is some(:pin(_))
+  claim identical(@ruling(key), @ruling(above)) and @source_size(key) == @source_size(above)
+
+  if above.size < key.size { @pin_reaches(above, key[..key.size - 1]) }
+}
+
+// There's no pin above the source, and unless it's a pin, there's no setting between it and the
+// key.
+proof fn PathMap.source_decides(self, key: [u8]) {
+  spec source = @source_size(key)
+  claim identical(@ruling(key), @stored(key[..source])) and (@ruling(key) is none) == (source == 0)
+  claim every size in 0..source { @stored(key[..size]) is not some(:pin(_)) }
+  claim @ruling(key) is some(:pin(_))
+    or every size in source + 1..=key.size { @stored(key[..size]) is none }
+
+  if not key.is_empty() { @source_decides(key[..key.size - 1]) }
+}
