@@ -4,7 +4,7 @@
 
 pub module
 
-part proofs/lookups
+part proofs/edits, proofs/lookups
 
 import sorted { SortedMap }
 
@@ -148,6 +148,11 @@ pub fn PathMap.clear(edit self, path: TreePath) -> ignorable Report<V> { @put(pa
 // Replaces the path's own setting, or removes it if given none, and reports the paths whose values
 // changed. It visits each setting beneath the path.
 pub fn PathMap.put(edit self, path: TreePath, take setting: Setting<V>?) -> ignorable Report<V> {
+  claim identical(@setting_at(path), old setting)
+  claim every other: TreePath {
+    other == path or identical(@setting_at(other), (old self).setting_at(other))
+  }
+
   outline = @outline(path)
   before = @values(outline)
   match take setting {
@@ -176,18 +181,32 @@ pub fn PathMap.tidy(edit self) -> ignorable List<Entry<V>> {
 
 // The top path, and each one beneath it that has a setting.
 fn PathMap.outline(self, top: TreePath) -> Outline {
-  var listed: List<TreePath> = [top]
-  for entry in sorted.with_prefix(@settings.iter(), top.key) {
-    if entry.key != top.key { listed.push(TreePath.of_key(entry.key)) }
+  claim result.paths[0] == top and @is_outlined_by(result)
+
+  proof @settings.is_ascending_when_valid()
+  proof prefix_selects(@settings.entries(), top.key)
+  within = sorted.with_prefix(@settings.iter(), top.key)
+  var listed = within.map((key, _) => TreePath.of_key(key))
+  prove every path in listed { top.key <= path.key } by {
+    outlines.prefix_sorts_first(top.key, path.key)
   }
 
+  if listed.first() != top { listed.insert(0, top) }
   Outline.new(listed)
 }
 
 // What `get` returns for each of the outline's paths, without starting from the root each time.
 fn PathMap.values(self, outline: Outline) -> List<V?> {
+  proved require @is_outlined_by(outline)
+  claim result.size == outline.paths.size
+  claim every at in 0..result.size { identical(result[at], @value_of(outline.paths[at].key)) }
+
   var deciders = List<read Setting<V>?>()
   for at, path in outline.paths {
+    invariant deciders.size == at
+    invariant every done in 0..at { identical(deciders[done], @ruling(outline.paths[done].key)) }
+
+    proof @follows_parent(outline, at)
     deciders.push(match outline.parents[at] {
       none => @decision(path)?.setting
       some(parent) if deciders[parent] is some(:pin(_)) => deciders[parent]

@@ -8,18 +8,92 @@ internal type Outline {
   internal readonly paths: List<TreePath>,
   internal readonly parents: List<Size?>,
 }
+  claim @parents.size == @paths.size > 0
+  claim every path in @paths { @paths[0].contains(path) }
+  claim every later in 0..@paths.size {
+    every at in 0..later { not @paths[later].contains(@paths[at]) }
+  }
+  claim every at in 0..@paths.size { is_parent(@paths, at, @parents[at]) }
 
-// The paths have to be in ascending order.
 internal fn Outline.new(take paths: List<TreePath>) -> Outline {
+  proved require paths.size > 0 and every path in paths { paths[0].contains(path) }
+  proved require is_ascending(paths)
+  claim result.paths == old paths
+
+  proof subtrees_are_adjacent(paths)
   var parents = List<Size?>()
   for at, path in paths {
+    invariant parents.size == at and every done in 0..at { is_parent(paths, done, parents[done]) }
+
     // Whatever contains this path also contains the one before it, so climb from there.
     var parent = Size.of(at - 1)
-    while parent is some(above) and not paths[above].contains(path) { parent = parents[above] }
+    while parent is some(above) and not paths[above].contains(path) {
+      invariant parent is none or (parent else 0) < at
+      invariant every skipped in (parent else -1) + 1..at { not paths[skipped].contains(path) }
+      decreases (parent else -1) + 1
+
+      parent = parents[above]
+    }
+
     parents.push(parent)
   }
 
   Outline { paths, parents }
+}
+
+// The position of the nearest listed path that contains this one.
+internal spec fn Outline.nearest(self, path: TreePath) -> Int? {
+  @paths.find_last_where(listed => listed.contains(path))
+}
+
+spec fn is_parent(paths: [TreePath], at: Int, parent: Size?) -> Bool {
+  0 <= at < paths.size and match parent {
+    none => at == 0
+    some(above) => above < at
+      and paths[above].contains(paths[at])
+      and every between in above + 1..at { not paths[between].contains(paths[at]) }
+  }
+}
+
+internal spec fn is_ascending(paths: [TreePath]) -> Bool {
+  every later in 0..paths.size {
+    every at in 0..later { paths[at].key < paths[later].key }
+  }
+}
+
+proof fn subtrees_are_adjacent(paths: [TreePath]) {
+  require is_ascending(paths)
+  claim every later in 0..paths.size {
+    every at in 0..later { not paths[later].contains(paths[at]) }
+  } by {
+    prefix_sorts_first(paths[later].key, paths[at].key)
+  }
+
+  claim every last in 0..paths.size {
+    every between in 0..last {
+      every first in 0..between {
+        if paths[first].contains(paths[last]) { paths[first].contains(paths[between]) }
+      }
+    }
+  } by {
+    prefix_is_shared(paths[first].key, paths[between].key, paths[last].key)
+  }
+}
+
+internal proof fn prefix_sorts_first(prefix: [u8], key: [u8]) {
+  claim if prefix.is_prefix_of(key) { not key.less(prefix) }
+
+  if prefix.is_prefix_of(key) { less_past(key, prefix, prefix.size) }
+}
+
+proof fn prefix_is_shared(first: [u8], between: [u8], last: [u8]) {
+  claim if first.less(between) and between.less(last) and first.is_prefix_of(last) {
+    first.is_prefix_of(between)
+  }
+
+  if first.size > 0 and between.size > 0 and last.size > 0 {
+    prefix_is_shared(first[1..], between[1..], last[1..])
+  }
 }
 
 test "a path's parent is the nearest listed one above it" {

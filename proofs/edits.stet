@@ -1,0 +1,58 @@
+// Why the values of an outline's paths tell us the values of all the paths beneath its top.
+
+part of inherited
+
+// Beneath its top, the outline lists exactly the paths that have settings.
+spec fn PathMap.is_outlined_by(self, outline: Outline) -> Bool {
+  (every at in 1..outline.paths.size { @stored(outline.paths[at].key) is not none })
+    and every key: List<u8> {
+      if outline.paths[0].key.bytes.is_prefix_of(key) and @stored(key) is not none {
+        any path in outline.paths { path.key.bytes == key }
+      }
+    }
+}
+
+proof fn prefix_selects<T: Any>(all: [sorted.Entry<Text, T>], prefix: Str) {
+  spec selected = sorted.entries_with_prefix(all, prefix)
+
+  require sorted.is_ascending(all)
+
+  claim every entry in selected {
+    entry.key.starts_with(prefix) and any other in all { other.key == entry.key }
+  }
+
+  claim every entry in all {
+    if entry.key.starts_with(prefix) {
+      any other in selected { other.key == entry.key }
+    }
+  }
+
+  claim sorted.is_ascending(selected)
+
+  if not all.is_empty() { prefix_selects(all[1..], prefix) }
+}
+
+// With no setting in between, a key is decided as the one above it is.
+proof fn PathMap.inherits(self, above: [u8], key: [u8]) {
+  require above.is_prefix_of(key)
+  require every size in above.size + 1..=key.size { @stored(key[..size]) is none }
+  claim identical(@ruling(key), @ruling(above))
+
+  if above.size < key.size { @inherits(above, key[..key.size - 1]) }
+}
+
+// What a listed path would inherit is what decides its parent in the outline.
+proof fn PathMap.follows_parent(self, outline: Outline, at: Int) {
+  require @is_outlined_by(outline), 0 <= at < outline.paths.size
+
+  spec key = outline.paths[at].key.bytes
+  claim if outline.parents[at] is some(parent) {
+    identical(@ruling(key[..key.size - 1]), @ruling(outline.paths[parent].key))
+  }
+
+  if outline.parents[at] is some(parent) {
+    above = outline.paths[parent].key.bytes
+    prove every size in above.size + 1..key.size { @stored(key[..size]) is none }
+    @inherits(above, key[..key.size - 1])
+  }
+}
