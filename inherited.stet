@@ -130,28 +130,37 @@ pub fn PathMap.entries(self) -> List<Entry<V>> {
 
 // Gives the path a value, which the paths beneath it inherit.
 pub fn PathMap.set(edit self, path: TreePath, take value: V) -> ignorable Report<V> {
+  claim @is_edit_of(old self, path, :value(old value)) and @is_reported_by(result, old self)
+
   @put(path, :value(value))
 }
 
 // Stops the path, and those beneath it, from inheriting anything but a pin from above.
-pub fn PathMap.block(edit self, path: TreePath) -> ignorable Report<V> { @put(path, :barrier) }
+pub fn PathMap.block(edit self, path: TreePath) -> ignorable Report<V> {
+  claim @is_edit_of(old self, path, :barrier) and @is_reported_by(result, old self)
+
+  @put(path, :barrier)
+}
 
 // Gives the path a value that overrules the settings beneath it. They're kept, and apply again once
 // the pin is cleared or replaced.
 pub fn PathMap.pin(edit self, path: TreePath, take value: V) -> ignorable Report<V> {
+  claim @is_edit_of(old self, path, :pin(old value)) and @is_reported_by(result, old self)
+
   @put(path, :pin(value))
 }
 
 // Removes the path's own setting, if it has one.
-pub fn PathMap.clear(edit self, path: TreePath) -> ignorable Report<V> { @put(path, none) }
+pub fn PathMap.clear(edit self, path: TreePath) -> ignorable Report<V> {
+  claim @is_edit_of(old self, path, none) and @is_reported_by(result, old self)
+
+  @put(path, none)
+}
 
 // Replaces the path's own setting, or removes it if given none, and reports the paths whose values
 // changed. It visits each setting beneath the path.
 pub fn PathMap.put(edit self, path: TreePath, take setting: Setting<V>?) -> ignorable Report<V> {
-  claim identical(@setting_at(path), old setting)
-  claim every other: TreePath {
-    other == path or identical(@setting_at(other), (old self).setting_at(other))
-  }
+  claim @is_edit_of(old self, path, old setting) and @is_reported_by(result, old self)
 
   outline = @outline(path)
   before = @values(outline)
@@ -160,7 +169,33 @@ pub fn PathMap.put(edit self, path: TreePath, take setting: Setting<V>?) -> igno
     none => _ = @settings.remove(path.key)
   }
 
+  prove @differs_only_at(old self, path.key)
+  proof @outline_shows_edit(old self, outline)
   reports.compare(outline, before, @values(outline))
+}
+
+// The path has the given setting, and every other path has the one that it had.
+pub spec fn PathMap.is_edit_of(
+  self,
+  was: PathMap<V>,
+  path: TreePath,
+  setting: Setting<V>?,
+) -> Bool {
+  identical(@setting_at(path), setting) and every other: TreePath {
+    other == path or identical(@setting_at(other), was.setting_at(other))
+  }
+}
+
+// The report covers exactly the paths whose values changed, once each, and says what each change
+// was.
+pub spec fn PathMap.is_reported_by(self, report: Report<V>, was: PathMap<V>) -> Bool {
+  report.has_no_overlap() and every path: TreePath {
+    report.covers(path) == (@get(path) != was.get(path)) and every subtree in report.subtrees {
+      if subtree.covers(path) {
+        subtree.before == was.get(path) and subtree.after == @get(path)
+      }
+    }
+  }
 }
 
 // Removes the settings that make no difference to any path's value now, and returns them in the

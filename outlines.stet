@@ -43,7 +43,27 @@ internal fn Outline.new(take paths: List<TreePath>) -> Outline {
 
 // The position of the nearest listed path that contains this one.
 internal spec fn Outline.nearest(self, path: TreePath) -> Int? {
-  @paths.find_last_where(listed => listed.contains(path))
+  @nearest_before(@paths.size, path)
+}
+
+internal spec fn Outline.nearest_before(self, end: Int, path: TreePath) -> Int? {
+  claim if result is some(at) { 0 <= at < end <= @paths.size and @paths[at].contains(path) }
+  claim if end <= @paths.size {
+    every later in (result else -1) + 1..end { not @paths[later].contains(path) }
+  }
+
+  last = try @paths.get(end - 1)
+  if last.contains(path) { end - 1 } else { @nearest_before(end - 1, path) }
+}
+
+// Until a pass reaches a listed path, all that's beneath it is nearest to that path's parent.
+internal proof fn Outline.parent_is_nearest(self, at: Int) {
+  require 0 <= at < @paths.size
+  claim every path: TreePath {
+    if @paths[at].contains(path) {
+      (@nearest_before(at, path) else -1) == (@parents[at] else -1)
+    }
+  }
 }
 
 spec fn is_parent(paths: [TreePath], at: Int, parent: Size?) -> Bool {

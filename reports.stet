@@ -22,6 +22,16 @@ pub fn Report.covers(self, path: TreePath) -> Bool {
 // Whether the edit left every path's value as it was.
 pub fn Report.is_empty(self) -> Bool { @subtrees.is_empty() }
 
+pub spec fn Report.has_no_overlap(self) -> Bool {
+  every path: TreePath {
+    every later in 0..@subtrees.size {
+      every at in 0..later {
+        not (@subtrees[at].covers(path) and @subtrees[later].covers(path))
+      }
+    }
+  }
+}
+
 // Compares the values that the outline's paths had before an edit and after it. A path that isn't
 // listed is taken to have the values of the nearest listed one above it.
 internal fn compare<V: Equal + Copy + Owned>(
@@ -29,9 +39,47 @@ internal fn compare<V: Equal + Copy + Owned>(
   before: [V?],
   after: [V?],
 ) -> Report<V> {
+  proved require before.size == outline.paths.size == after.size
+  claim every path: TreePath {
+    result.covers(path) == (outline.nearest(path) is some(at) and before[at] != after[at])
+  }
+
+  claim every path: TreePath {
+    every subtree in result.subtrees {
+      if subtree.covers(path) {
+        outline.nearest(path) is some(at)
+          and subtree.before == before[at]
+          and subtree.after == after[at]
+      }
+    }
+  }
+
+  claim result.has_no_overlap()
+
   var subtrees = List<Subtree<V>>()
   var owners = List<Size?>()  // The subtree that covers each path, if its value changed.
   for at, path in outline.paths {
+    invariant owners.size == at
+    invariant every done in 0..at {
+      match owners[done] {
+        none => before[done] == after[done]
+        some(owner) => before[done] != after[done]
+          and owner < subtrees.size
+          and subtrees[owner].before == before[done]
+          and subtrees[owner].after == after[done]
+      }
+    }
+
+    invariant every other: TreePath {
+      every index in 0..subtrees.size {
+        subtrees[index].covers(other)
+          == (outline.nearest_before(at, other) is some(done)
+            and owners[done] is some(owner)
+            and owner == index)
+      }
+    }
+
+    proof outline.parent_is_nearest(at)
     var owner = if outline.parents[at] is some(parent) { owners[parent] } else { none }
     if owner is some(outer)
         and (subtrees[outer].before != before[at] or subtrees[outer].after != after[at]) {

@@ -4,12 +4,16 @@ part of inherited
 
 // Beneath its top, the outline lists exactly the paths that have settings.
 spec fn PathMap.is_outlined_by(self, outline: Outline) -> Bool {
-  (every at in 1..outline.paths.size { @stored(outline.paths[at].key) is not none })
-    and every key: List<u8> {
-      if outline.paths[0].key.bytes.is_prefix_of(key) and @stored(key) is not none {
-        any path in outline.paths { path.key.bytes == key }
-      }
+  @is_listed_in(outline)
+    and every at in 1..outline.paths.size { @stored(outline.paths[at].key) is not none }
+}
+
+spec fn PathMap.is_listed_in(self, outline: Outline) -> Bool {
+  every key: List<u8> {
+    if outline.paths[0].key.bytes.is_prefix_of(key) and @stored(key) is not none {
+      any path in outline.paths { path.key.bytes == key }
     }
+  }
 }
 
 proof fn prefix_selects<T: Any>(all: [sorted.Entry<Text, T>], prefix: Str) {
@@ -54,5 +58,43 @@ proof fn PathMap.follows_parent(self, outline: Outline, at: Int) {
     above = outline.paths[parent].key.bytes
     prove every size in above.size + 1..key.size { @stored(key[..size]) is none }
     @inherits(above, key[..key.size - 1])
+  }
+}
+
+// A path beneath the top is decided as the nearest listed one is.
+proof fn PathMap.follows_nearest(self, outline: Outline, path: TreePath) {
+  require @is_listed_in(outline)
+  claim if outline.nearest(path) is some(at) {
+    identical(@ruling(path.key), @ruling(outline.paths[at].key))
+  }
+
+  if outline.nearest(path) is some(at) { @inherits(outline.paths[at].key, path.key) }
+}
+
+spec fn PathMap.differs_only_at(self, was: PathMap<V>, edited: [u8]) -> Bool {
+  every key: List<u8> { key == edited or identical(@stored(key), was.stored(key)) }
+}
+
+proof fn PathMap.edit_stays_beneath(self, was: PathMap<V>, edited: [u8], key: [u8]) {
+  require @differs_only_at(was, edited), key.size <= 1 << 48
+  claim edited.is_prefix_of(key) or identical(@ruling(key), was.ruling(key))
+
+  if not key.is_empty() { @edit_stays_beneath(was, edited, key[..key.size - 1]) }
+}
+
+// After an edit of its top, an outline's paths stand for all those that could have changed.
+proof fn PathMap.outline_shows_edit(self, was: PathMap<V>, outline: Outline) {
+  require was.is_outlined_by(outline), @differs_only_at(was, outline.paths[0].key)
+  claim @is_outlined_by(outline)
+  claim every path: TreePath {
+    match outline.nearest(path) {
+      none => identical(@value_of(path.key), was.value_of(path.key))
+      some(at) => identical(@value_of(path.key), @value_of(outline.paths[at].key))
+        and identical(was.value_of(path.key), was.value_of(outline.paths[at].key))
+    }
+  } by {
+    @edit_stays_beneath(was, outline.paths[0].key, path.key)
+    @follows_nearest(outline, path)
+    was.follows_nearest(outline, path)
   }
 }
