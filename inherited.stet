@@ -4,7 +4,7 @@
 
 pub module
 
-part proofs/edits, proofs/lookups
+part proofs/edits, proofs/lookups, proofs/tidying
 
 import sorted { SortedMap }
 
@@ -202,15 +202,62 @@ pub spec fn PathMap.is_reported_by(self, report: Report<V>, was: PathMap<V>) -> 
 // order of `entries`. That includes those that a pin overrules, and a pin that repeats the value
 // from above it, though either could have mattered to a later edit.
 pub fn PathMap.tidy(edit self) -> ignorable List<Entry<V>> {
+  // No path's value changes.
+  claim every path: TreePath { @get(path) == (old self).get(path) }
+
+  // Each setting that's left gives its path a value that it wouldn't inherit.
+  claim every path: TreePath {
+    if @setting_at(path) is not none {
+      match path.parent() {
+        some(parent) => @get(path) != @get(parent)
+        none => @get(path) is not none
+      }
+    }
+  }
+
+  // A setting is either left as it was, or removed and returned.
+  claim every entry in result {
+    @setting_at(entry.path) is none
+      and identical((old self).setting_at(entry.path), some(entry.setting))
+  }
+
+  claim every path: TreePath {
+    identical(@setting_at(path), (old self).setting_at(path))
+      or result.any(entry => entry.path == path)
+  }
+
   outline = @outline(TreePath.root())
   values = @values(outline)
   var removed = List<Entry<V>>()
   for at, path in outline.paths {
+    invariant @settings.is_valid()
+      and every entry in @settings.entries() { paths.is_key(entry.key) }
+    invariant every key: Text {
+      if removed.any(entry => entry.path.key == key) {
+        @settings.value_of(key) is none
+      } else {
+        identical(@settings.value_of(key), (old self).stored(key))
+      }
+    }
+
+    invariant every entry in removed {
+      (old self).is_needless(entry.path.key)
+        and identical((old self).stored(entry.path.key), some(entry.setting))
+    }
+
+    invariant every done in outline.paths[..at] {
+      if (old self).is_needless(done.key) { @settings.value_of(done.key) is none }
+    }
+
+    proof { (old self).follows_parent(outline, at) }
     from_above = if outline.parents[at] is some(parent) { values[parent] } else { none }
+    prove (values[at] == from_above) == (old self).is_needless(path.key)
     if values[at] != from_above { continue }
     if @settings.remove(path.key) is some(setting) { removed.push(Entry { path, setting }) }
   }
 
+  prove @is_tidied_from(old self)
+  proof @tidying_is_right(old self)
   removed
 }
 

@@ -58,6 +58,13 @@ fn is_name(name: Str) -> Bool { name is not "" | "." | ".." and not name.has('/'
 
 // The path that's one level up, or none for the root.
 pub fn TreePath.parent(self) -> TreePath? {
+  claim (result is none) == (self == TreePath.root())
+  claim if result is some(parent) {
+    every other: TreePath {
+      other.contains(parent) == (other.contains(self) and other != self)
+    }
+  }
+
   slash = try @key.bytes[..@key.size - 1].find_last('/')
   TreePath { key: @key[..slash + 1] }
 }
