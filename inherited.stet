@@ -100,7 +100,6 @@ fn PathMap.decision(self, path: TreePath) -> Decision<V>? {
     invariant key.size <= at and key.bytes == path.key.bytes[..key.size]
     invariant identical(nearest?.setting, @ruling(path.key.bytes[..at]))
       and nearest?.setting is not some(:pin(_))
-    invariant (nearest?.key_size else 0) == @source_size(path.key.bytes[..at])
 
     if byte != '/' { continue }
     key.add(path.key[key.size..at + 1])
@@ -169,7 +168,6 @@ pub fn PathMap.put(edit self, path: TreePath, take setting: Setting<V>?) -> igno
     none => _ = @settings.remove(path.key)
   }
 
-  prove @differs_only_at(old self, path.key)
   proof @outline_shows_edit(old self, outline)
   reports.compare(outline, before, @values(outline))
 }
@@ -256,7 +254,6 @@ pub fn PathMap.tidy(edit self) -> ignorable List<Entry<V>> {
     if @settings.remove(path.key) is some(setting) { removed.push(Entry { path, setting }) }
   }
 
-  prove @is_tidied_from(old self)
   proof @tidying_is_right(old self)
   removed
 }
@@ -269,9 +266,6 @@ fn PathMap.outline(self, top: TreePath) -> Outline {
   proof prefix_selects(@settings.entries(), top.key)
   within = sorted.with_prefix(@settings.iter(), top.key)
   var listed = within.map((key, _) => TreePath.of_key(key))
-  prove every path in listed { top.key <= path.key } by {
-    outlines.prefix_sorts_first(top.key, path.key)
-  }
 
   if listed.first() != top { listed.insert(0, top) }
   Outline.new(listed)

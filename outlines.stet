@@ -75,7 +75,7 @@ spec fn is_parent(paths: [TreePath], at: Int, parent: Size?) -> Bool {
   }
 }
 
-internal spec fn is_ascending(paths: [TreePath]) -> Bool {
+spec fn is_ascending(paths: [TreePath]) -> Bool {
   every later in 0..paths.size {
     every at in 0..later { paths[at].key < paths[later].key }
   }
@@ -85,8 +85,6 @@ proof fn subtrees_are_adjacent(paths: [TreePath]) {
   require is_ascending(paths)
   claim every later in 0..paths.size {
     every at in 0..later { not paths[later].contains(paths[at]) }
-  } by {
-    prefix_sorts_first(paths[later].key, paths[at].key)
   }
 
   claim every last in 0..paths.size {
@@ -98,12 +96,6 @@ proof fn subtrees_are_adjacent(paths: [TreePath]) {
   } by {
     prefix_is_shared(paths[first].key, paths[between].key, paths[last].key)
   }
-}
-
-internal proof fn prefix_sorts_first(prefix: [u8], key: [u8]) {
-  claim if prefix.is_prefix_of(key) { not key.less(prefix) }
-
-  if prefix.is_prefix_of(key) { less_past(key, prefix, prefix.size) }
 }
 
 proof fn prefix_is_shared(first: [u8], between: [u8], last: [u8]) {

@@ -79,6 +79,7 @@ internal fn compare<V: Equal + Copy + Owned>(
       }
     }
 
+    // So far, all that's beneath this path has its parent's owner.
     proof outline.parent_is_nearest(at)
     var owner = if outline.parents[at] is some(parent) { owners[parent] } else { none }
     if owner is some(outer)

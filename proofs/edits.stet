@@ -56,7 +56,6 @@ proof fn PathMap.follows_parent(self, outline: Outline, at: Int) {
 
   if outline.parents[at] is some(parent) {
     above = outline.paths[parent].key.bytes
-    prove every size in above.size + 1..key.size { @stored(key[..size]) is none }
     @inherits(above, key[..key.size - 1])
   }
 }
@@ -93,8 +92,13 @@ proof fn PathMap.outline_shows_edit(self, was: PathMap<V>, outline: Outline) {
         and identical(was.value_of(path.key), was.value_of(outline.paths[at].key))
     }
   } by {
+    // A path outside the top isn't affected.
     @edit_stays_beneath(was, outline.paths[0].key, path.key)
+
+    // One inside it follows the nearest listed path now,
     @follows_nearest(outline, path)
+
+    // and followed that same path before.
     was.follows_nearest(outline, path)
   }
 }

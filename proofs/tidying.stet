@@ -32,8 +32,6 @@ proof fn PathMap.inherits_from_parent(self, path: TreePath) {
     some(parent) => identical(@ruling(above), @ruling(parent.key))
     none => @ruling(above) is none
   }
-
-  if path.parent() is some(parent) { @inherits(parent.key, above) }
 }
 
 proof fn PathMap.tidying_is_right(self, was: PathMap<V>) {
@@ -50,7 +48,6 @@ proof fn PathMap.tidying_is_right(self, was: PathMap<V>) {
       }
     }
   } by {
-    @value_is_kept(was, path.key)
     @value_is_kept(was, path.key.bytes[..path.key.size - 1])
     @inherits_from_parent(path)
   }
