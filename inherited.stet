@@ -2,6 +2,8 @@
 //
 // The shallowest pin on a path or above it wins. Otherwise the nearest value or barrier decides.
 
+// There's no `must only panic explicitly` here on purpose. It would have each user prove the claims
+// for their own type of value, and those that use `==` aren't true of a float's NaN.
 pub module
 
 part proofs/edits, proofs/lookups, proofs/tidying
@@ -266,7 +268,6 @@ fn PathMap.outline(self, top: TreePath) -> Outline {
   proof prefix_selects(@settings.entries(), top.key)
   within = sorted.with_prefix(@settings.iter(), top.key)
   var listed = within.map((key, _) => TreePath.of_key(key))
-
   if listed.first() != top { listed.insert(0, top) }
   Outline.new(listed)
 }

@@ -19,6 +19,7 @@ internal fn Outline.new(take paths: List<TreePath>) -> Outline {
   proved require paths.size > 0 and every path in paths { paths[0].contains(path) }
   proved require is_ascending(paths)
   claim result.paths == old paths
+  claim terminates
 
   proof subtrees_are_adjacent(paths)
   var parents = List<Size?>()
