@@ -1,7 +1,7 @@
 import inherited { Entry, PathMap, Setting, TreePath }
 
 import ./helpers { build, path_of }
-import ./model { Color, Edit, probes }
+import ./model { Color, Edit, probes, small_worlds }
 
 test "a path inherits the nearest value" {
   var levels = PathMap<Text>.new()
@@ -41,7 +41,13 @@ test "entries lists each setting just before those beneath it" {
   expect map.entries().map(entry => "{entry.path}") == ["/", "/a", "/a/x", "/ab", "/b"]
 }
 
-test "lookups agree with the model" (edits: [Edit]) {
+test "lookups agree with the model" (edits: [Edit]) { check_lookups(edits) }
+
+test "lookups in every small map agree with the model" {
+  for edits in small_worlds() { check_lookups(edits) }
+}
+
+fn check_lookups(edits: [Edit]) {
   (map, plain) = build(edits)
   for names in probes(edits) {
     expect map.get(path_of(names)) == plain.value(names)
