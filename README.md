@@ -58,7 +58,7 @@ A string literal can stand for a `TreePath`, and is checked when the program is 
 Extra separators are ignored, so "a/b" and "/a//b/" are the same path, and "" is the root. Names are compared byte for byte. One that's empty, "." or "..", or has a slash in it, fails with `InvalidName`.
 
 ## Speed
-A lookup searches a sorted map once for each level of the path. An edit also visits each setting beneath its path, and tidying visits them all. With a million settings four levels deep, bench/main.stet measured about 2 µs for a lookup, 5 µs for an edit of a leaf, and half a second to edit the root or to tidy. In a chain of 2,000 nested settings, a lookup took about 2 ms.
+A lookup searches a sorted map at most once for each level of the path, and skips the levels where no setting ends or branches off. So its time grows with the size of the path plus the sizes of the settings' paths that it meets, and not with the square of its depth. An edit also visits each setting beneath its path, and tidying visits them all. With a million settings four levels deep, bench/main.stet measured about 2 µs for a lookup, 5 µs for an edit of a leaf, and half a second to edit the root or to tidy. A lookup took about 2 ms with one setting a million levels deep, and also in a chain of 2,000 nested settings.
 
 ## What's proved
 These hold for every map and every path, including paths that were never mentioned:

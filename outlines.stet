@@ -99,7 +99,7 @@ proof fn subtrees_are_adjacent(paths: [TreePath]) {
   }
 }
 
-proof fn prefix_is_shared(first: [u8], between: [u8], last: [u8]) {
+internal proof fn prefix_is_shared(first: [u8], between: [u8], last: [u8]) {
   claim if first.less(between) and between.less(last) and first.is_prefix_of(last) {
     first.is_prefix_of(between)
   }

@@ -1,4 +1,4 @@
-// Times the package on a map of a million settings, and on a very deep one.
+// Times the package on a map of a million settings, and on very deep ones.
 
 import inherited { PathMap, TreePath }
 
@@ -27,4 +27,7 @@ fn main() {
 
   Console.print("Deep")
   exercise(List.filled_by(2000, depth => TreePath.parse("/a".repeat(depth + 1))))
+
+  Console.print("A million levels")
+  exercise([TreePath.parse("/a".repeat(1_000_000))])
 }

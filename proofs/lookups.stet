@@ -54,3 +54,38 @@ proof fn PathMap.source_decides(self, key: [u8]) {
 
   if not key.is_empty() { @source_decides(key[..key.size - 1]) }
 }
+
+spec fn PathMap.is_first_from(self, key: [u8], first: sorted.Entry<Text, Setting<V>>?) -> Bool {
+  (if first is some(entry) {
+    not entry.key.bytes.less(key) and identical(@stored(entry.key), some(entry.value))
+  })
+    and every other in @settings.entries() {
+      other.key.bytes.less(key) or first is some(entry) and not other.key.bytes.less(entry.key)
+    }
+}
+
+// The keys that start with a key come straight after it, and each comes before those beneath it.
+proof fn PathMap.first_is_within(self, key: [u8], first: sorted.Entry<Text, Setting<V>>?) {
+  require @is_first_from(key, first)
+  claim every other: List<u8> {
+    if key.is_prefix_of(other) and @stored(other) is not none {
+      first is some(entry)
+        and key.is_prefix_of(entry.key)
+        and not (other.is_prefix_of(entry.key) and other.size < entry.key.size)
+    }
+  } by {
+    prefix_sorts_first(key, other)
+    if first is some(entry) {
+      prefix_sorts_first(other, entry.key)
+      outlines.prefix_is_shared(key, entry.key, other)
+    }
+  }
+}
+
+proof fn prefix_sorts_first(prefix: [u8], whole: [u8]) {
+  claim if prefix.is_prefix_of(whole) {
+    not whole.less(prefix) and prefix.less(whole) == (prefix.size < whole.size)
+  }
+
+  if prefix.size > 0 and whole.size > 0 { prefix_sorts_first(prefix[1..], whole[1..]) }
+}

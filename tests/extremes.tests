@@ -1,4 +1,4 @@
-import inherited { PathMap, TreePath }
+import inherited { Entry, PathMap, Subtree, TreePath }
 
 test "a path may be a hundred thousand levels deep" {
   deep = TreePath.parse("/a".repeat(100_000))
@@ -6,6 +6,27 @@ test "a path may be a hundred thousand levels deep" {
   map.set("/a/a", 1)
   expect map.get(deep) == 1
   expect map.set("/a/a", 2).covers(deep)
+}
+
+// Searching at each of these levels took five minutes, so the test's time limit would catch it.
+test "a setting may be a million levels deep" {
+  deep = TreePath.parse("/a".repeat(1_000_000))
+  var map = PathMap<Int>.new()
+  map.set("/a", 1)
+  expect map.set(deep, 2).subtrees == [Subtree { root: deep, exceptions: [], before: 1, after: 2 }]
+  expect map.lookup(deep.child("b")) == Entry { path: deep, setting: :value(2) }
+  expect map.get(deep.parent() else panic("it isn't the root")) == 1
+  expect map.pin(deep, 1).covers(deep)
+  expect map.tidy() == [Entry { path: deep, setting: :pin(1) }]
+}
+
+test "a deep path may branch off before or after a deep setting" {
+  trunk = "/a".repeat(300_000)
+  var map = PathMap<Int>.new()
+  map.set("/a", 1)
+  map.set(TreePath.parse("{trunk}/m{trunk}"), 2)
+  map.set("/b", 3)
+  expect map.get(TreePath.parse("{trunk}/{each("b", "m-", "z")}{trunk}")) == 1
 }
 
 test "a long chain of settings alternates between changed and unchanged" {
