@@ -1,5 +1,7 @@
 // Paths in a hierarchy, such as "/app/db". They have nothing to do with a file system.
 
+part proofs/names
+
 import type_parts { Nothing }
 
 // A list of names, which is empty for the root. A string literal can stand for one.
@@ -31,7 +33,12 @@ pub InvalidName is Shown {
 }
 
 // The path that contains all others.
-pub fn TreePath.root() -> TreePath { TreePath { key: "/" } }
+pub fn TreePath.root() -> TreePath {
+  claim result.name_list() == []
+
+  proof key_has_names([])
+  TreePath { key: "/" }
+}
 
 // Splits the text into names. Separators that are doubled, or are at either end, are ignored.
 pub fn TreePath.parse(text: Str, separator: Ascii = '/') -> TreePath fails InvalidName {
@@ -45,8 +52,12 @@ pub fn TreePath.parse(text: Str, separator: Ascii = '/') -> TreePath fails Inval
 
 // The path that's exactly one level down, so it's safe to pass a name that came from outside.
 pub fn TreePath.child(take self, name: Str) -> TreePath fails InvalidName {
+  claim fails == not is_valid_name(name)
+  claim if succeeds { result.name_list() == (old self).name_list() + [name.bytes] }
+
   if not is_name(name) { fail InvalidName { name } }
 
+  proof child_has_names(@key, name)
   var key = take @key
   key.add(name)
   key.push('/')
@@ -55,6 +66,10 @@ pub fn TreePath.child(take self, name: Str) -> TreePath fails InvalidName {
 
 // If ".." were a name like any other, "/public/../secret" would inherit from "/public".
 fn is_name(name: Str) -> Bool { name is not "" | "." | ".." and not name.has('/') }
+
+pub spec fn is_valid_name(name: [u8]) -> Bool {
+  name.size > 0 and name != "." and name != ".." and not name.has('/')
+}
 
 // The path that's one level up, or none for the root.
 pub fn TreePath.parent(self) -> TreePath? {
@@ -65,15 +80,43 @@ pub fn TreePath.parent(self) -> TreePath? {
     }
   }
 
+  claim if result is some(parent) {
+    @name_list().size > 0 and parent.name_list() == @name_list()[..@name_list().size - 1]
+  }
+
   slash = try @key.bytes[..@key.size - 1].find_last('/')
+  proof parent_has_names(@key, slash)
   TreePath { key: @key[..slash + 1] }
 }
 
 // The path's names, from the top down.
-pub fn TreePath.names(self) -> List<Str> { @key.split('/').filter(name => not name.is_empty()) }
+pub fn TreePath.names(self) -> List<Str> {
+  claim result == @name_list()
+
+  @key.split('/').filter(name => not name.is_empty())
+}
+
+// What `names` returns, for claims to use.
+pub spec fn TreePath.name_list(self) -> [[u8]] { names_in(@key, '/') }
+
+// The parts of a text that are between separators, apart from the empty ones.
+pub spec fn names_in(text: [u8], separator: u8) -> [[u8]] {
+  opaque
+  text.parts(separator).filter(part => part.size > 0)
+}
 
 // Whether the other path is this one, or is beneath it.
 pub fn TreePath.contains(self, other: TreePath) -> Bool { other.key.starts_with(@key) }
+
+// A path is its names and nothing else, and `contains` goes by whole names. So "/app" doesn't
+// contain "/apple", and no two spellings of a path can have different settings.
+pub proof fn paths_go_by_names(path: TreePath, other: TreePath) {
+  claim path.contains(other) == path.name_list().is_prefix_of(other.name_list())
+  claim (path == other) == (path.name_list() == other.name_list())
+  claim every name in path.name_list() { is_valid_name(name) }
+
+  prefixes_agree(path.key, other.key)
+}
 
 // The path that a key came from.
 internal fn TreePath.of_key(take key: Text) -> TreePath {
@@ -83,5 +126,5 @@ internal fn TreePath.of_key(take key: Text) -> TreePath {
 }
 
 internal spec fn is_key(key: [u8]) -> Bool {
-  key.size > 0 and key[0] == '/' and key[key.size - 1] == '/'
+  key.size > 0 and key[0] == '/' and key[key.size - 1] == '/' and spells_names(key)
 }
