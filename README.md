@@ -63,6 +63,7 @@ A lookup searches a sorted map at most once for each level of the path, and skip
 ## What's proved
 These hold for every map and every path, including paths that were never mentioned:
 - A path is its list of names, each of which is valid, and `contains` goes by whole names. `child` adds exactly one name, and fails just when it's invalid. `parent` drops exactly one.
+- `parse` gives just the names that were written, and fails just when one is invalid. A path that's printed reads back the same.
 - A lookup finds the shallowest pin, or else the nearest value or barrier, and names its path. `get` returns that setting's value.
 - An edit changes the setting on its own path, and no other.
 - An edit's report covers exactly the paths whose values changed. It covers each once, with its old and new values.
@@ -71,7 +72,6 @@ These hold for every map and every path, including paths that were never mention
 The proofs are checked for maps of Int, and rely on the claims of Stet's own sorted map. Some indexes are still checked at run time.
 
 ## What's only tested
-- Reading and printing paths.
 - That a report is sorted and concise: it has no empty subtree, no needless exception and no two subtrees that could be joined.
 - What `entries` lists, and the order of what `tidy` returns.
 - Values of other types. The tests compare lookups, reports and tidying with a plain model, on generated edits and on all 1,296 ways to set up four paths.

@@ -15,7 +15,13 @@ pub type TreePath { internal readonly key: Text }
 TreePath is Ordered
 
 pub TreePath is Shown {
-  fn text(self) -> Text { "/{@names().join("/")}" }
+  fn text(self) -> Text {
+    claim result.bytes == ['/'] + @name_list().join("/")
+    claim names_in(result, '/') == @name_list()
+
+    proof printed_has_names(@name_list())
+    "/{@names().join("/")}"
+  }
 }
 
 pub TreePath is FromLiteral<()> {
@@ -42,8 +48,15 @@ pub fn TreePath.root() -> TreePath {
 
 // Splits the text into names. Separators that are doubled, or are at either end, are ignored.
 pub fn TreePath.parse(text: Str, separator: Ascii = '/') -> TreePath fails InvalidName {
+  spec written = names_in(text, separator)
+  claim succeeds == every name in written { is_valid_name(name) }
+  claim if succeeds { result.name_list() == written }
+
   var path = TreePath.root()
   for name in text.split(separator) {
+    invariant path.name_list() + _rest.remaining().filter(part => part.size > 0) == written
+    invariant are_valid(path.name_list())
+
     if not name.is_empty() { path = path.child(name) }
   }
 
@@ -116,6 +129,13 @@ pub proof fn paths_go_by_names(path: TreePath, other: TreePath) {
   claim every name in path.name_list() { is_valid_name(name) }
 
   prefixes_agree(path.key, other.key)
+}
+
+// So a path can be saved as text.
+pub proof fn printed_path_reads_back(path: TreePath) {
+  claim TreePath.parse(path.text()) == path
+
+  paths_go_by_names(path, path)
 }
 
 // The path that a key came from.

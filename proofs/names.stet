@@ -124,3 +124,21 @@ proof fn prefixes_agree(key: [u8], other: [u8]) {
 
   if names.is_prefix_of(other_names) { key_starts_with_ancestor(names, other_names) }
 }
+
+proof fn printed_has_names(names: [[u8]]) {
+  require are_valid(names)
+  claim names_in(names.join("/"), '/') == names
+  claim names_in(['/'] + names.join("/"), '/') == names
+
+  one_name([])
+  names_join([], '/', names.join("/"))
+  if names.last() is some(last) {
+    above = names[..names.size - 1]
+    one_name(last)
+    if above.size > 0 {
+      printed_has_names(above)
+      prove names.join("/") == above.join("/") + ['/'] + last
+      names_join(above.join("/"), '/', last)
+    }
+  }
+}
