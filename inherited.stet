@@ -231,15 +231,19 @@ pub spec fn PathMap.is_edit_of(
 }
 
 // The report covers exactly the paths whose values changed, once each, and says what each change
-// was.
+// was. It's empty just when none did.
 pub spec fn PathMap.is_reported_by(self, report: Report<V>, was: PathMap<V>) -> Bool {
-  report.has_no_overlap() and every path: TreePath {
-    report.covers(path) == (@get(path) != was.get(path)) and every subtree in report.subtrees {
-      if subtree.covers(path) {
-        subtree.before == was.get(path) and subtree.after == @get(path)
+  is_unchanged = every path: TreePath { @get(path) == was.get(path) }
+  report.is_empty() == is_unchanged
+    and report.is_well_formed()
+    and report.has_no_overlap()
+    and every path: TreePath {
+      report.covers(path) == (@get(path) != was.get(path)) and every subtree in report.subtrees {
+        if subtree.covers(path) {
+          subtree.before == was.get(path) and subtree.after == @get(path)
+        }
       }
     }
-  }
 }
 
 // Removes the settings that make no difference to any path's value now, and returns them in the

@@ -9,7 +9,7 @@ internal type Outline {
   internal readonly parents: List<Size?>,
 }
   claim @parents.size == @paths.size > 0
-  claim every path in @paths { @paths[0].contains(path) }
+  claim is_ascending(@paths) and every path in @paths { @paths[0].contains(path) }
   claim every later in 0..@paths.size {
     every at in 0..later { not @paths[later].contains(@paths[at]) }
   }

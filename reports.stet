@@ -32,6 +32,14 @@ pub spec fn Report.has_no_overlap(self) -> Bool {
   }
 }
 
+// No subtree is empty, since each covers its own root, and they're sorted by root.
+pub spec fn Report.is_well_formed(self) -> Bool {
+  (every subtree in @subtrees { subtree.covers(subtree.root) })
+    and every later in 0..@subtrees.size {
+      every at in 0..later { @subtrees[at].root < @subtrees[later].root }
+    }
+}
+
 // Compares the values that the outline's paths had before an edit and after it. A path that isn't
 // listed is taken to have the values of the nearest listed one above it.
 internal fn compare<V: Equal + Copy + Owned>(
@@ -54,7 +62,7 @@ internal fn compare<V: Equal + Copy + Owned>(
     }
   }
 
-  claim result.has_no_overlap()
+  claim result.has_no_overlap() and result.is_well_formed()
 
   var subtrees = List<Subtree<V>>()
   var owners = List<Size?>()  // The subtree that covers each path, if its value changed.
@@ -77,6 +85,17 @@ internal fn compare<V: Equal + Copy + Owned>(
             and owners[done] is some(owner)
             and owner == index)
       }
+    }
+
+    invariant every subtree in subtrees { subtree.covers(subtree.root) }
+    invariant every subtree in subtrees {
+      every later in at..outline.paths.size {
+        subtree.root < outline.paths[later] and not outline.paths[later].contains(subtree.root)
+      }
+    }
+
+    invariant every later in 0..subtrees.size {
+      every index in 0..later { subtrees[index].root < subtrees[later].root }
     }
 
     // So far, all that's beneath this path has its parent's owner.
