@@ -236,6 +236,7 @@ pub spec fn PathMap.is_reported_by(self, report: Report<V>, was: PathMap<V>) -> 
   is_unchanged = every path: TreePath { @get(path) == was.get(path) }
   report.is_empty() == is_unchanged
     and report.is_well_formed()
+    and report.is_concise()
     and report.has_no_overlap()
     and every path: TreePath {
       report.covers(path) == (@get(path) != was.get(path)) and every subtree in report.subtrees {

@@ -40,6 +40,27 @@ pub spec fn Report.is_well_formed(self) -> Bool {
     }
 }
 
+// Every exception is needed, and no subtree could be joined to the one that it's cut out of.
+pub spec fn Report.is_concise(self) -> Bool {
+  opaque
+  every outer in @subtrees {
+    outer.needs_its_exceptions() and every inner in @subtrees { not outer.could_join(inner) }
+  }
+}
+
+// The exceptions are sorted. Each is beneath the root, and none is inside another.
+pub spec fn Subtree.needs_its_exceptions(self) -> Bool {
+  every later, exception in @exceptions {
+    @root.contains(exception) and every earlier in @exceptions[..later] {
+      earlier < exception and not earlier.contains(exception)
+    }
+  }
+}
+
+pub spec fn Subtree.could_join(self, inner: Subtree<V>) -> Bool {
+  @exceptions.has(inner.root) and @before == inner.before and @after == inner.after
+}
+
 // Compares the values that the outline's paths had before an edit and after it. A path that isn't
 // listed is taken to have the values of the nearest listed one above it.
 internal fn compare<V: Equal + Copy + Owned>(
@@ -62,7 +83,7 @@ internal fn compare<V: Equal + Copy + Owned>(
     }
   }
 
-  claim result.has_no_overlap() and result.is_well_formed()
+  claim result.has_no_overlap() and result.is_well_formed() and result.is_concise()
 
   var subtrees = List<Subtree<V>>()
   var owners = List<Size?>()  // The subtree that covers each path, if its value changed.
@@ -96,6 +117,17 @@ internal fn compare<V: Equal + Copy + Owned>(
 
     invariant every later in 0..subtrees.size {
       every index in 0..later { subtrees[index].root < subtrees[later].root }
+    }
+
+    invariant every subtree in subtrees {
+      every exception in subtree.exceptions {
+        every later in at..outline.paths.size { exception < outline.paths[later] }
+      }
+    }
+
+    invariant every subtree in subtrees { subtree.needs_its_exceptions() }
+    invariant every outer in subtrees {
+      every inner in subtrees { not outer.could_join(inner) }
     }
 
     // So far, all that's beneath this path has its parent's owner.
