@@ -68,10 +68,10 @@ These hold for every map and every path, including paths that were never mention
 - An edit changes the setting on its own path, and no other.
 - An edit's report covers exactly the paths whose values changed. It covers each once, with its old and new values. `is_empty` is true just when no value changed.
 - A report is sorted and concise. It has no empty subtree, no needless exception, and no subtree that could be joined to the one that it's cut out of.
-- Tidying changes no path's value. Each setting that it leaves is as it was, and gives its path a different value from the one above. It returns the ones that it removed.
+- Tidying changes no path's value. Each setting that it leaves is as it was, and gives its path a different value from the one above. It returns the ones that it removed, once each.
+- `entries` lists every setting once, and nothing else. Its list and `tidy`'s are sorted, and each setting is followed at once by those beneath it.
 
 The proofs are checked for maps of Int, and rely on the claims of Stet's own sorted map. Some indexes are still checked at run time.
 
 ## What's only tested
-- What `entries` lists, and the order of what `tidy` returns.
 - Values of other types. The tests compare lookups, reports and tidying with a plain model, on generated edits and on all 1,296 ways to set up four paths.

@@ -170,7 +170,16 @@ pub fn PathMap.setting_at(self, path: TreePath) -> read Setting<V>? {
 
 // All the settings, each followed by those beneath it.
 pub fn PathMap.entries(self) -> List<Entry<V>> {
-  @settings.iter().map((key, setting) => Entry { path: TreePath.of_key(key), setting })
+  claim every entry in result { identical(@setting_at(entry.path), some(entry.setting)) }
+  claim every path: TreePath {
+    if @setting_at(path) is not none { result.any(entry => entry.path == path) }
+  }
+
+  claim paths.is_in_tree_order(result.map(entry => entry.path))
+
+  listed = @settings.iter().map((key, setting) => Entry { path: TreePath.of_key(key), setting })
+  proof @lists_every_setting(listed)
+  listed
 }
 
 // Gives the path a value, which the paths beneath it inherit.
@@ -275,6 +284,8 @@ pub fn PathMap.tidy(edit self) -> ignorable List<Entry<V>> {
       or result.any(entry => entry.path == path)
   }
 
+  claim paths.is_in_tree_order(result.map(entry => entry.path))
+
   outline = @outline(TreePath.root())
   values = @values(outline)
   var removed = List<Entry<V>>()
@@ -298,6 +309,11 @@ pub fn PathMap.tidy(edit self) -> ignorable List<Entry<V>> {
       if (old self).is_needless(done.key) { @settings.value_of(done.key) is none }
     }
 
+    invariant outlines.is_ascending(removed.map(entry => entry.path))
+    invariant every entry in removed {
+      every later in at..outline.paths.size { entry.path < outline.paths[later] }
+    }
+
     proof { (old self).follows_parent(outline, at) }
     from_above = if outline.parents[at] is some(parent) { values[parent] } else { none }
     prove (values[at] == from_above) == (old self).is_needless(path.key)
@@ -306,6 +322,7 @@ pub fn PathMap.tidy(edit self) -> ignorable List<Entry<V>> {
   }
 
   proof @tidying_is_right(old self)
+  proof outlines.sorting_gives_tree_order(removed.map(entry => entry.path))
   removed
 }
 

@@ -1,6 +1,6 @@
 // Arranges a sorted list of paths as a tree, so that one pass can work from the top down.
 
-import ./paths { TreePath }
+import ./paths { TreePath, is_in_tree_order }
 
 // A top path, followed by some of the paths beneath it. `parents` has the position of the nearest
 // listed path above each one. The top has none.
@@ -76,10 +76,17 @@ spec fn is_parent(paths: [TreePath], at: Int, parent: Size?) -> Bool {
   }
 }
 
-spec fn is_ascending(paths: [TreePath]) -> Bool {
+internal spec fn is_ascending(paths: [TreePath]) -> Bool {
   every later in 0..paths.size {
     every at in 0..later { paths[at].key < paths[later].key }
   }
+}
+
+internal proof fn sorting_gives_tree_order(paths: [TreePath]) {
+  require is_ascending(paths)
+  claim is_in_tree_order(paths)
+
+  subtrees_are_adjacent(paths)
 }
 
 proof fn subtrees_are_adjacent(paths: [TreePath]) {

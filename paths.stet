@@ -138,6 +138,20 @@ pub proof fn printed_path_reads_back(path: TreePath) {
   paths_go_by_names(path, path)
 }
 
+// The paths are sorted, none comes twice, and each is followed at once by all those beneath it.
+pub spec fn is_in_tree_order(listed: [TreePath]) -> Bool {
+  opaque
+  every later in 0..listed.size {
+    every at in 0..later {
+      listed[at] < listed[later]
+        and not listed[later].contains(listed[at])
+        and if listed[at].contains(listed[later]) {
+          every between in at..later { listed[at].contains(listed[between]) }
+        }
+    }
+  }
+}
+
 // The path that a key came from.
 internal fn TreePath.of_key(take key: Text) -> TreePath {
   proved require is_key(key)

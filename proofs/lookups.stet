@@ -89,3 +89,30 @@ proof fn prefix_sorts_first(prefix: [u8], whole: [u8]) {
 
   if prefix.size > 0 and whole.size > 0 { prefix_sorts_first(prefix[1..], whole[1..]) }
 }
+
+// A copy of the sorted map's entries has each setting once, in the tree's order.
+proof fn PathMap.lists_every_setting(self, listed: [Entry<V>]) {
+  spec all = @settings.entries()
+
+  require listed.size == all.size
+  require every at in 0..all.size {
+    listed[at].path.key == all[at].key and identical(listed[at].setting, all[at].value)
+  }
+
+  claim every entry in listed { identical(@stored(entry.path.key), some(entry.setting)) }
+  claim every path: TreePath {
+    if @stored(path.key) is not none { listed.any(entry => entry.path == path) }
+  }
+
+  claim paths.is_in_tree_order(listed.map(entry => entry.path))
+
+  @settings.is_ascending_when_valid()
+  keys_sort_paths(all, listed.map(entry => entry.path))
+  outlines.sorting_gives_tree_order(listed.map(entry => entry.path))
+}
+
+proof fn keys_sort_paths<T: Any>(all: [sorted.Entry<Text, T>], listed: [TreePath]) {
+  require sorted.is_ascending(all), listed.size == all.size
+  require every at in 0..all.size { listed[at].key == all[at].key }
+  claim outlines.is_ascending(listed)
+}

@@ -1,7 +1,7 @@
 import inherited { Entry, PathMap, Setting, TreePath }
 
 import ./helpers { build, path_of }
-import ./model { Color, Edit, probes, small_worlds }
+import ./model { Action, Color, Edit, probes, small_worlds }
 
 test "a path inherits the nearest value" {
   var levels = PathMap<Text>.new()
@@ -39,6 +39,24 @@ test "entries lists each setting just before those beneath it" {
   var map = PathMap<Int>.new()
   for text in ["/b", "/a/x", "/ab", "/a", "/", "/b"] { map.set(TreePath.parse(text), 1) }
   expect map.entries().map(entry => "{entry.path}") == ["/", "/a", "/a/x", "/ab", "/b"]
+}
+
+test "entries agrees with the model" (edits: [Edit]) {
+  (map, plain) = build(edits)
+  expected = plain.actions.filter_map((names, action) => {
+    Entry { path: path_of(names), setting: try setting_of(action) }
+  })
+
+  expect map.entries() == expected.sorted_by(entry => copy entry.path)
+}
+
+fn setting_of(action: Action) -> Setting<Color>? {
+  match action {
+    :set(color) => :value(color)
+    :block => :barrier
+    :pin(color) => :pin(color)
+    :clear => none
+  }
 }
 
 test "lookups agree with the model" (edits: [Edit]) { check_lookups(edits) }

@@ -52,6 +52,9 @@ fn check_tidying(edits: [Edit]) {
   removed = map.tidy()
   for names in probes(edits) { expect map.get(path_of(names)) == plain.value(names) }
 
+  // What was removed is returned once, in the order of `entries`.
+  expect removed == original.entries().filter(entry => map.setting_at(entry.path) is none)
+
   // Each setting that's left is needed.
   for entry in map.entries() {
     var without = copy map
