@@ -70,6 +70,7 @@ These hold for every map and every path, including paths that were never mention
 - A report is sorted and concise. It has no empty subtree, no needless exception, and no subtree that could be joined to the one that it's cut out of.
 - Tidying changes no path's value. Each setting that it leaves is as it was, and gives its path a different value from the one above. It returns the ones that it removed, once each.
 - `entries` lists every setting once, and nothing else. Its list and `tidy`'s are sorted, and each setting is followed at once by those beneath it.
+- Putting a map's `entries` in a new map, even with their paths saved as text, gives it the same settings. Putting back what `tidy` returned undoes it.
 
 The proofs are checked for maps of Int, and rely on the claims of Stet's own sorted map. Some indexes are still checked at run time.
 
