@@ -10,6 +10,9 @@
   exceptions.
 - **Has a path changed if it gets the same value from a different place?** No. Reports and tidying
   go by values alone, so tidying may change which path a lookup names.
+- **Are two values the same if they're `==`?** Yes, since generic code has no other way to compare
+  them. So tidying may swap 0.0 for -0.0, or a Set for one in another order, and an edit between
+  such values isn't reported. A caller who cares gives the values a type with its own equality.
 
 ## Rules that must always hold
 1. If there's a pin on my path or above it, I get the shallowest one's value, whatever else is set.
@@ -19,3 +22,6 @@
 4. An edit's report covers every path whose value changed, and no path whose value didn't.
 5. Tidying changes no path's value, even for a path that I never mentioned.
 6. After tidying, every setting that's left makes a difference.
+7. One path is beneath another only if it starts with all of that one's whole names.
+8. A report is empty exactly when no path's value changed.
+9. `entries` lists each of my settings once, so that I can save a map and load it again.

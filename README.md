@@ -50,7 +50,21 @@ Each of the first five returns a `Report`. Its `subtrees` each have a `root`, th
 
 Tidying goes by the values that paths have now. So it removes what a pin overrules, and a pin that repeats the value above it, though either could have mattered to a later edit.
 
-Values can be of any type that can be copied and compared with `==`. A float's NaN doesn't equal itself, so a path whose value is NaN is reported by every edit at or above it, and tidying keeps that path's setting.
+## Values
+Values can be of any type that can be copied and compared with `==`, and **it's `==` that says whether a value changed.**
+- Some values are equal and yet can be told apart, such as 0.0 and -0.0, or two Sets in different orders. An edit from one to the other takes effect but isn't reported, and tidying may swap them: with 0.0 on "/" and -0.0 on "/a", it leaves "/a" with 0.0.
+- A float's NaN doesn't equal itself. So a path whose value is NaN is reported by every edit at or above it, and tidying keeps that path's setting.
+- A value may itself be optional. Then `get` returns `some(none)` for a value of none, and `none` beneath a barrier. Reports and tidying tell the two apart.
+
+If either of the first two matters to you, give the value a type with its own equality:
+
+```stet
+type ExactFloat { number: F64 }
+
+ExactFloat is Equal {
+  fn equals(self, other: Self) -> Bool { @number.bits() == other.number.bits() }
+}
+```
 
 ## Paths
 A string literal can stand for a `TreePath`, and is checked when the program is built. For other text, use `TreePath.parse(text)`, or `path.child(name)` to go exactly one level down. A path also has `parent()`, `names()` and `contains(other)`.

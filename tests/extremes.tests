@@ -41,11 +41,3 @@ test "an edit among thousands of settings finds just its own" {
   expect map.set("/1", 0).subtrees.map(subtree => subtree.exceptions.size) == [2000]
   expect map.tidy().size == 1000
 }
-
-test "a NaN never equals itself, so it counts as changed and is never tidied away" {
-  var map = PathMap<F64>.new()
-  map.set("/a", 0.0 / 0.0)
-  map.set("/a/b", 0.0 / 0.0)
-  expect map.set("/", 1.5).covers("/a")
-  expect map.tidy().is_empty()
-}

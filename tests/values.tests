@@ -1,0 +1,75 @@
+// Values for which `==` or none needs care.
+
+import inherited { Entry, PathMap, Subtree }
+
+test "a value of none is a value, and a barrier leaves none at all" {
+  var limits = PathMap<Int?>.new()
+  limits.set("/", none)
+  limits.block("/a")
+  expect limits.get("/b") is some(none) and limits.get("/a/b") is none
+  expect limits.lookup("/b") == Entry { path: "/", setting: :value(none) }
+  expect limits.lookup("/a/b") == Entry { path: "/a", setting: :barrier }
+}
+
+test "going between no value and a value of none is a change" {
+  var limits = PathMap<Int?>.new()
+  expect limits.set("/a", none).subtrees
+    == [Subtree { root: "/a", exceptions: [], before: none, after: some(none) }]
+  expect limits.pin("/a", none).is_empty()
+  expect limits.block("/a").subtrees
+    == [Subtree { root: "/a", exceptions: [], before: some(none), after: none }]
+}
+
+test "tidying tells a value of none from a barrier" {
+  var limits = PathMap<Int?>.new()
+  limits.set("/", none)
+  limits.block("/a")
+  limits.set("/a/b", none)
+  limits.set("/a/b/c", none)
+  expect limits.tidy() == [Entry { path: "/a/b/c", setting: :value(none) }]
+  expect limits.get("/a") is none and limits.get("/a/b/c") is some(none)
+}
+
+test "a NaN never equals itself, so it counts as changed and is never tidied away" {
+  var map = PathMap<F64>.new()
+  map.set("/a", 0.0 / 0.0)
+  map.set("/a/b", 0.0 / 0.0)
+  expect map.set("/", 1.5).covers("/a")
+  expect map.tidy().is_empty()
+}
+
+const negative_zero: F64 = -0.0
+
+test "the two zeros are equal, so tidying swaps one for the other, and an edit isn't reported" {
+  var map = PathMap<F64>.new()
+  map.set("/", 0.0)
+  expect map.set("/a", negative_zero).is_empty()
+  expect map.get("/a")?.bits() == negative_zero.bits()
+  expect map.tidy().size == 1
+  expect map.get("/a")?.bits() == 0
+}
+
+test "Sets in different orders are equal, so tidying swaps those too" {
+  var map = PathMap<Set<Int>>.new()
+  map.set("/", Set.of([1, 2]))
+  expect map.set("/a", Set.of([2, 1])).is_empty()
+  expect map.tidy().size == 1
+  expect map.get("/a")?.keys() == [1, 2]
+}
+
+// This is README.md's way to keep such values apart.
+type ExactFloat { number: F64 }
+
+ExactFloat is Equal {
+  fn equals(self, other: Self) -> Bool { @number.bits() == other.number.bits() }
+}
+
+test "a type's own equality tells the zeros apart, and makes a NaN equal itself" {
+  var map = PathMap<ExactFloat>.new()
+  map.set("/", ExactFloat { number: 0.0 })
+  expect map.set("/a", ExactFloat { number: negative_zero }).covers("/a")
+  map.set("/b", ExactFloat { number: 0.0 / 0.0 })
+  expect map.set("/b/c", ExactFloat { number: 0.0 / 0.0 }).is_empty()
+  expect map.tidy().map(entry => "{entry.path}") == ["/b/c"]
+  expect map.get("/a")?.number.bits() == negative_zero.bits()
+}
