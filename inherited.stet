@@ -223,8 +223,12 @@ pub fn PathMap.put(edit self, path: TreePath, take setting: Setting<V>?) -> igno
     none => _ = @settings.remove(path.key)
   }
 
+  // The rest of the proof needs nothing else of the sorted map.
+  prove @differs_only_at(old self, path.key) and identical(@stored(path.key), old setting)
   proof @outline_shows_edit(old self, outline)
-  reports.compare(outline, before, @values(outline))
+  report = reports.compare(outline, before, @values(outline))
+  proof @covering_is_enough(old self, report)
+  report
 }
 
 // The path has the given setting, and every other path has the one that it had.
@@ -242,6 +246,7 @@ pub spec fn PathMap.is_edit_of(
 // The report covers exactly the paths whose values changed, once each, and says what each change
 // was. It's empty just when none did.
 pub spec fn PathMap.is_reported_by(self, report: Report<V>, was: PathMap<V>) -> Bool {
+  opaque
   is_unchanged = every path: TreePath { @get(path) == was.get(path) }
   report.is_empty() == is_unchanged
     and report.is_well_formed()
@@ -330,11 +335,18 @@ pub fn PathMap.tidy(edit self) -> ignorable List<Entry<V>> {
 fn PathMap.outline(self, top: TreePath) -> Outline {
   claim result.paths[0] == top and @is_outlined_by(result)
 
-  proof @settings.is_ascending_when_valid()
-  proof prefix_selects(@settings.entries(), top.key)
+  // This shows that each key is a path's. Without it, the search for that takes half a minute.
+  proof {
+    @settings.is_ascending_when_valid()
+    prefix_selects(@settings.entries(), top.key)
+  }
+
   within = sorted.with_prefix(@settings.iter(), top.key)
   var listed = within.map((key, _) => TreePath.of_key(key))
+  proof @prefix_finds_subtree(top, listed)
+  spec found = listed
   if listed.first() != top { listed.insert(0, top) }
+  proof @top_comes_first(top, found, listed)
   Outline.new(listed)
 }
 

@@ -36,6 +36,58 @@ proof fn prefix_selects<T: Any>(all: [sorted.Entry<Text, T>], prefix: Str) {
   if not all.is_empty() { prefix_selects(all[1..], prefix) }
 }
 
+// These are the paths at or beneath the top that have settings, in order.
+spec fn PathMap.has_subtree(self, top: TreePath, found: [TreePath]) -> Bool {
+  opaque
+  outlines.is_ascending(found)
+    and (every path in found { top.contains(path) and @stored(path.key) is not none })
+    and every key: List<u8> {
+      if top.key.bytes.is_prefix_of(key) and @stored(key) is not none {
+        any path in found { path.key.bytes == key }
+      }
+    }
+}
+
+proof fn PathMap.prefix_finds_subtree(self, top: TreePath, found: [TreePath]) {
+  spec selected = sorted.entries_with_prefix(@settings.entries(), top.key)
+
+  require found.size == selected.size
+  require every at in 0..found.size { found[at].key == selected[at].key }
+
+  claim @has_subtree(top, found)
+
+  @settings.is_ascending_when_valid()
+  prefix_selects(@settings.entries(), top.key)
+  keys_sort_paths(selected, found)
+  prove every path in found { top.contains(path) and @stored(path.key) is not none }
+  prove every entry in selected {
+    any path in found { path.key == entry.key }
+  }
+}
+
+proof fn PathMap.top_comes_first(self, top: TreePath, found: [TreePath], listed: [TreePath]) {
+  require @has_subtree(top, found)
+  require listed == if found.first() == top { found } else { [top] + found }
+  claim listed.size > 0 and listed[0] == top and outlines.is_ascending(listed)
+  claim every path in listed { top.contains(path) }
+  claim every at in 1..listed.size { @stored(listed[at].key) is not none }
+  claim every key: List<u8> {
+    if top.key.bytes.is_prefix_of(key) and @stored(key) is not none {
+      any path in listed { path.key.bytes == key }
+    }
+  }
+
+  prove every path in found {
+    not path.key < top.key and (path == top or top.key < path.key)
+  } by {
+    prefix_sorts_first(top.key, path.key)
+  }
+
+  prove every path in found {
+    any other in listed { other == path }
+  }
+}
+
 // With no setting in between, a key is decided as the one above it is.
 proof fn PathMap.inherits(self, above: [u8], key: [u8]) {
   require above.is_prefix_of(key)
@@ -100,5 +152,27 @@ proof fn PathMap.outline_shows_edit(self, was: PathMap<V>, outline: Outline) {
 
     // and followed that same path before.
     was.follows_nearest(outline, path)
+  }
+}
+
+// Each subtree covers its root, so a report that covers no path has no subtrees.
+proof fn PathMap.covering_is_enough(self, was: PathMap<V>, report: Report<V>) {
+  require report.is_well_formed(), report.is_concise(), report.has_no_overlap()
+  require every path: TreePath {
+    report.covers(path) == (@value_of(path.key) != was.value_of(path.key))
+  }
+
+  require every path: TreePath {
+    every subtree in report.subtrees {
+      if subtree.covers(path) {
+        subtree.before == was.value_of(path.key) and subtree.after == @value_of(path.key)
+      }
+    }
+  }
+
+  claim @is_reported_by(report, was)
+
+  if report.subtrees.first() is some(first) {
+    prove report.covers(first.root) and @get(first.root) != was.get(first.root)
   }
 }
