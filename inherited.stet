@@ -3,7 +3,7 @@
 // The shallowest pin on a path or above it wins. Otherwise the nearest value or barrier decides.
 
 // There's no `must only panic explicitly` here on purpose. It would have each user prove the claims
-// for their own type of value, and those that use `==` aren't true of a float's NaN.
+// for their own type of value, and they may not be true of one that defines its own `==`.
 pub module
 
 part proofs/edits, proofs/lookups, proofs/tidying
@@ -12,7 +12,7 @@ import sorted { SortedMap }
 
 import ./outlines { Outline }
 import ./paths
-import ./reports
+import ./reports { is_same }
 
 pub type TreePath = paths.TreePath
 pub type InvalidName = paths.InvalidName
@@ -247,17 +247,21 @@ pub spec fn PathMap.is_edit_of(
 // was. It's empty just when none did.
 pub spec fn PathMap.is_reported_by(self, report: Report<V>, was: PathMap<V>) -> Bool {
   opaque
-  is_unchanged = every path: TreePath { @get(path) == was.get(path) }
-  report.is_empty() == is_unchanged
+  report.is_empty() == (every path: TreePath { not report.covers(path) })
     and report.is_well_formed()
     and report.is_concise()
     and report.has_no_overlap()
     and every path: TreePath {
-      report.covers(path) == (@get(path) != was.get(path)) and every subtree in report.subtrees {
-        if subtree.covers(path) {
-          subtree.before == was.get(path) and subtree.after == @get(path)
+      (if report.covers(path) {
+        @get(path) != was.get(path)
+      } else {
+        is_same(@get(path), was.get(path))
+      })
+        and every subtree in report.subtrees {
+          if subtree.covers(path) {
+            is_same(subtree.before, was.get(path)) and is_same(subtree.after, @get(path))
+          }
         }
-      }
     }
 }
 
@@ -266,7 +270,7 @@ pub spec fn PathMap.is_reported_by(self, report: Report<V>, was: PathMap<V>) -> 
 // from above it, though either could have mattered to a later edit.
 pub fn PathMap.tidy(edit self) -> ignorable List<Entry<V>> {
   // No path's value changes.
-  claim every path: TreePath { @get(path) == (old self).get(path) }
+  claim every path: TreePath { is_same(@get(path), (old self).get(path)) }
 
   // Each setting that's left gives its path a value that it wouldn't inherit.
   claim every path: TreePath {

@@ -39,3 +39,39 @@ pub fn tidy_and_undo(edit map: PathMap<Int>) {
     map.put(entry.path, entry.setting)
   }
 }
+
+// A generic function is proved for the types that it's called with, so this calls them all.
+fn use_every_method<V: Equal + Copy + Owned>(path: TreePath, value: V) {
+  var map = PathMap<V>.new()
+  map.set(path, value)
+  map.pin(path, value)
+  map.block(path)
+  map.clear(path)
+  map.tidy()
+  _ = (map.get(path), map.lookup(path), map.setting_at(path), map.entries())
+}
+
+pub fn prove_for_other_types(path: TreePath, text: Text, limit: Int?, number: F64) {
+  use_every_method(path, text)
+  use_every_method(path, limit)
+  use_every_method(path, number)
+}
+
+// `==` is exact for these, so tidying leaves each path with the very value that it had.
+pub fn tidy_exactly(edit texts: PathMap<Text>, edit limits: PathMap<Int?>) {
+  claim every path: TreePath { identical(texts.get(path), (old texts).get(path)) }
+  claim every path: TreePath { identical(limits.get(path), (old limits).get(path)) }
+
+  texts.tidy()
+  limits.tidy()
+}
+
+// The sign of a zero is all that tidying can change about a float.
+pub fn tidy_floats(edit map: PathMap<F64>) {
+  claim every path: TreePath {
+    identical(map.get(path), (old map).get(path))
+      or map.get(path) == 0.0 and (old map).get(path) == 0.0
+  }
+
+  map.tidy()
+}

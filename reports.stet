@@ -61,6 +61,9 @@ pub spec fn Subtree.could_join(self, inner: Subtree<V>) -> Bool {
   @exceptions.has(inner.root) and @before == inner.before and @after == inner.after
 }
 
+// This is `==`, except that a NaN is also the same as itself.
+pub spec fn is_same<V: Equal>(a: V?, b: V?) -> Bool { a == b or identical(a, b) }
+
 // Compares the values that the outline's paths had before an edit and after it. A path that isn't
 // listed is taken to have the values of the nearest listed one above it.
 internal fn compare<V: Equal + Copy + Owned>(
@@ -77,8 +80,8 @@ internal fn compare<V: Equal + Copy + Owned>(
     every subtree in result.subtrees {
       if subtree.covers(path) {
         outline.nearest(path) is some(at)
-          and subtree.before == before[at]
-          and subtree.after == after[at]
+          and is_same(subtree.before, before[at])
+          and is_same(subtree.after, after[at])
       }
     }
   }
@@ -94,8 +97,8 @@ internal fn compare<V: Equal + Copy + Owned>(
         none => before[done] == after[done]
         some(owner) => before[done] != after[done]
           and owner < subtrees.size
-          and subtrees[owner].before == before[done]
-          and subtrees[owner].after == after[done]
+          and is_same(subtrees[owner].before, before[done])
+          and is_same(subtrees[owner].after, after[done])
       }
     }
 

@@ -159,20 +159,23 @@ proof fn PathMap.outline_shows_edit(self, was: PathMap<V>, outline: Outline) {
 proof fn PathMap.covering_is_enough(self, was: PathMap<V>, report: Report<V>) {
   require report.is_well_formed(), report.is_concise(), report.has_no_overlap()
   require every path: TreePath {
-    report.covers(path) == (@value_of(path.key) != was.value_of(path.key))
+    if report.covers(path) {
+      @value_of(path.key) != was.value_of(path.key)
+    } else {
+      is_same(@value_of(path.key), was.value_of(path.key))
+    }
   }
 
   require every path: TreePath {
     every subtree in report.subtrees {
       if subtree.covers(path) {
-        subtree.before == was.value_of(path.key) and subtree.after == @value_of(path.key)
+        is_same(subtree.before, was.value_of(path.key))
+          and is_same(subtree.after, @value_of(path.key))
       }
     }
   }
 
   claim @is_reported_by(report, was)
 
-  if report.subtrees.first() is some(first) {
-    prove report.covers(first.root) and @get(first.root) != was.get(first.root)
-  }
+  if report.subtrees.first() is some(first) { prove report.covers(first.root) }
 }

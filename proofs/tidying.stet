@@ -18,10 +18,14 @@ spec fn PathMap.is_tidied_from(self, was: PathMap<V>) -> Bool {
 }
 
 // A setting that's kept wasn't beneath a pin, and no pin is added, so it still decides its own key.
+// The exception is beneath a pin of NaN, but then that pin is kept too.
 proof fn PathMap.value_is_kept(self, was: PathMap<V>, key: [u8]) {
   require @is_tidied_from(was), key.size <= 1 << 48
-  claim @value_of(key) == was.value_of(key)
+  claim is_same(@value_of(key), was.value_of(key))
   claim if @ruling(key) is some(:pin(_)) { was.ruling(key) is some(:pin(_)) }
+  claim if was.ruling(key) is some(:pin(value)) and value != value {
+    identical(@ruling(key), was.ruling(key))
+  }
 
   if not key.is_empty() { @value_is_kept(was, key[..key.size - 1]) }
 }
@@ -36,7 +40,7 @@ proof fn PathMap.inherits_from_parent(self, path: TreePath) {
 
 proof fn PathMap.tidying_is_right(self, was: PathMap<V>) {
   require @is_tidied_from(was)
-  claim every path: TreePath { @value_of(path.key) == was.value_of(path.key) } by {
+  claim every path: TreePath { is_same(@value_of(path.key), was.value_of(path.key)) } by {
     @value_is_kept(was, path.key)
   }
 

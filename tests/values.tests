@@ -38,6 +38,14 @@ test "a NaN never equals itself, so it counts as changed and is never tidied awa
   expect map.tidy().is_empty()
 }
 
+test "tidying keeps a pin of NaN, and what it overrules" {
+  var map = PathMap<F64>.new()
+  map.pin("/a", 0.0 / 0.0)
+  map.set("/a/b", 2.0)
+  expect map.tidy().is_empty()
+  expect map.get("/a/b")?.is_nan() == true
+}
+
 const negative_zero: F64 = -0.0
 
 test "the two zeros are equal, so tidying swaps one for the other, and an edit isn't reported" {
