@@ -88,7 +88,7 @@ These hold for every map and every path, including paths that were never mention
 
 The proofs are checked for maps of Int, Text, `Int?` and F64. For the first three, "the same value" means the very same. For F64 it allows for what's under Values: tidying is proved to change nothing about a float but the sign of a zero, and a path whose value is NaN may be reported when it hasn't changed, or keep a setting that it doesn't need. Saving and undoing are proved only for Int.
 
-The proofs rely on the claims of Stet's own sorted map and text functions. They cover the calls that return, and some indexes are still checked at run time.
+The proofs rely on the claims of Stet's own sorted map and text functions. For those four types, no index or slice can be out of range, though your build still checks some at run time. They say nothing of time or memory.
 
 ## What's only tested
 - Values of other types. The tests compare lookups, reports and tidying with a plain model, on generated edits and on all 1,296 ways to set up four paths.

@@ -4,6 +4,7 @@
 
 // There's no `must only panic explicitly` here on purpose. It would have each user prove the claims
 // for their own type of value, and they may not be true of one that defines its own `==`.
+// proved.stet has that line instead.
 pub module
 
 part proofs/edits, proofs/lookups, proofs/tidying
@@ -27,6 +28,11 @@ pub type Setting<V> =
 
 // The value that a path gets if this setting decides it.
 pub fn Setting.given(self) -> read V? {
+  claim match self {
+    :value(value) | :pin(value) => identical(result, some(value))
+    :barrier => result is none
+  }
+
   match self {
     :value(value) | :pin(value) => value
     :barrier => none

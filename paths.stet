@@ -26,7 +26,8 @@ pub TreePath is Shown {
 
 pub TreePath is FromLiteral<()> {
   fn plan(pieces: [Str], _known: [Nothing?]) -> TreePath fails Refused {
-    TreePath.parse(pieces[0]) catch e { fail Refused { message: "{e}" } }
+    text = pieces.first() else panic("a literal has at least one piece")
+    TreePath.parse(text) catch e { fail Refused { message: "{e}" } }
   }
 
   fn fill(plan: TreePath, .._holes: ()) -> TreePath { plan }

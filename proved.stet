@@ -1,4 +1,8 @@
-// Rules about several calls. This file is only here for its proofs, and users can't import it.
+// Rules about several calls, and about particular types of value. This file is only here for its
+// proofs, and users can't import it.
+
+// This covers the whole package, without asking users to prove it for their own types.
+must only panic explicitly
 
 import ./inherited { PathMap, TreePath }
 import ./paths
