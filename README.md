@@ -91,4 +91,6 @@ The proofs are checked for maps of Int, Text, `Int?` and F64. For the first thre
 The proofs rely on the claims of Stet's own sorted map and text functions. For those four types, no index or slice can be out of range, though your build still checks some at run time. They say nothing of time or memory.
 
 ## What's only tested
+- That a string literal stands for the path that `parse` gives, and that a bad one stops the build.
+- That deep paths are fast: a test with a setting a million levels deep would run out of time otherwise.
 - Values of other types. The tests compare lookups, reports and tidying with a plain model, on generated edits and on all 1,296 ways to set up four paths.
