@@ -151,7 +151,6 @@ fn PathMap.first_within(self, key: Text) -> read sorted.Entry<Text, Setting<V>>?
   }
 
   first = @first_from(key)
-  proof @first_is_within(key, first)
   if first is some(entry) and entry.key.starts_with(key) { entry } else { none }
 }
 
@@ -160,10 +159,7 @@ fn PathMap.first_from(self, key: Text) -> read sorted.Entry<Text, Setting<V>>? {
   from self
   claim @is_first_from(key, result)
 
-  proof @settings.is_ascending_when_valid()
-  later = @settings.iter().at_least(key)
-  proof later.is_ascending_when_valid()
-  (copy later).first()
+  @settings.iter().at_least(key).first()
 }
 
 // What's set on this very path, even if a pin overrules it.
@@ -331,6 +327,8 @@ pub fn PathMap.tidy(edit self) -> ignorable List<Entry<V>> {
 
     proof { (old self).follows_parent(outline, at) }
     from_above = if outline.parents[at] is some(parent) { values[parent] } else { none }
+
+    // The outline's values are those from before any setting was removed.
     prove (values[at] == from_above) == (old self).is_needless(path.key)
     if values[at] != from_above { continue }
     if @settings.remove(path.key) is some(setting) { removed.push(Entry { path, setting }) }

@@ -85,8 +85,6 @@ internal spec fn is_ascending(paths: [TreePath]) -> Bool {
 internal proof fn sorting_gives_tree_order(paths: [TreePath]) {
   require is_ascending(paths)
   claim is_in_tree_order(paths)
-
-  subtrees_are_adjacent(paths)
 }
 
 proof fn subtrees_are_adjacent(paths: [TreePath]) {
@@ -102,11 +100,12 @@ proof fn subtrees_are_adjacent(paths: [TreePath]) {
       }
     }
   } by {
+    // A key that sorts between a prefix and a key with that prefix has it too.
     prefix_is_shared(paths[first].key, paths[between].key, paths[last].key)
   }
 }
 
-internal proof fn prefix_is_shared(first: [u8], between: [u8], last: [u8]) {
+proof fn prefix_is_shared(first: [u8], between: [u8], last: [u8]) {
   claim if first.less(between) and between.less(last) and first.is_prefix_of(last) {
     first.is_prefix_of(between)
   }

@@ -43,7 +43,6 @@ pub InvalidName is Shown {
 pub fn TreePath.root() -> TreePath {
   claim result.name_list() == []
 
-  proof key_has_names([])
   TreePath { key: "/" }
 }
 
@@ -56,7 +55,6 @@ pub fn TreePath.parse(text: Str, separator: Ascii = '/') -> TreePath fails Inval
   var path = TreePath.root()
   for name in text.split(separator) {
     invariant path.name_list() + _rest.remaining().filter(part => part.size > 0) == written
-    invariant are_valid(path.name_list())
 
     if not name.is_empty() { path = path.child(name) }
   }
@@ -133,11 +131,7 @@ pub proof fn paths_go_by_names(path: TreePath, other: TreePath) {
 }
 
 // So a path can be saved as text.
-pub proof fn printed_path_reads_back(path: TreePath) {
-  claim TreePath.parse(path.text()) == path
-
-  paths_go_by_names(path, path)
-}
+pub proof fn printed_path_reads_back(path: TreePath) { claim TreePath.parse(path.text()) == path }
 
 // The paths are sorted, none comes twice, and each is followed at once by all those beneath it.
 pub spec fn is_in_tree_order(listed: [TreePath]) -> Bool {

@@ -118,16 +118,18 @@ internal fn compare<V: Equal + Copy + Owned>(
       }
     }
 
-    invariant every later in 0..subtrees.size {
-      every index in 0..later { subtrees[index].root < subtrees[later].root }
-    }
-
     invariant every subtree in subtrees {
       every exception in subtree.exceptions {
         every later in at..outline.paths.size { exception < outline.paths[later] }
       }
     }
 
+    // What's been built so far is sorted,
+    invariant every later in 0..subtrees.size {
+      every index in 0..later { subtrees[index].root < subtrees[later].root }
+    }
+
+    // and concise.
     invariant every subtree in subtrees { subtree.needs_its_exceptions() }
     invariant every outer in subtrees {
       every inner in subtrees { not outer.could_join(inner) }

@@ -56,13 +56,8 @@ proof fn PathMap.prefix_finds_subtree(self, top: TreePath, found: [TreePath]) {
 
   claim @has_subtree(top, found)
 
-  @settings.is_ascending_when_valid()
   prefix_selects(@settings.entries(), top.key)
   keys_sort_paths(selected, found)
-  prove every path in found { top.contains(path) and @stored(path.key) is not none }
-  prove every entry in selected {
-    any path in found { path.key == entry.key }
-  }
 }
 
 proof fn PathMap.top_comes_first(self, top: TreePath, found: [TreePath], listed: [TreePath]) {
@@ -79,12 +74,6 @@ proof fn PathMap.top_comes_first(self, top: TreePath, found: [TreePath], listed:
 
   prove every path in found {
     not path.key < top.key and (path == top or top.key < path.key)
-  } by {
-    prefix_sorts_first(top.key, path.key)
-  }
-
-  prove every path in found {
-    any other in listed { other == path }
   }
 }
 
@@ -176,6 +165,4 @@ proof fn PathMap.covering_is_enough(self, was: PathMap<V>, report: Report<V>) {
   }
 
   claim @is_reported_by(report, was)
-
-  if report.subtrees.first() is some(first) { prove report.covers(first.root) }
 }

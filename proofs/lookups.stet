@@ -64,32 +64,6 @@ spec fn PathMap.is_first_from(self, key: [u8], first: sorted.Entry<Text, Setting
     }
 }
 
-// The keys that start with a key come straight after it, and each comes before those beneath it.
-proof fn PathMap.first_is_within(self, key: [u8], first: sorted.Entry<Text, Setting<V>>?) {
-  require @is_first_from(key, first)
-  claim every other: List<u8> {
-    if key.is_prefix_of(other) and @stored(other) is not none {
-      first is some(entry)
-        and key.is_prefix_of(entry.key)
-        and not (other.is_prefix_of(entry.key) and other.size < entry.key.size)
-    }
-  } by {
-    prefix_sorts_first(key, other)
-    if first is some(entry) {
-      prefix_sorts_first(other, entry.key)
-      outlines.prefix_is_shared(key, entry.key, other)
-    }
-  }
-}
-
-proof fn prefix_sorts_first(prefix: [u8], whole: [u8]) {
-  claim if prefix.is_prefix_of(whole) {
-    not whole.less(prefix) and prefix.less(whole) == (prefix.size < whole.size)
-  }
-
-  if prefix.size > 0 and whole.size > 0 { prefix_sorts_first(prefix[1..], whole[1..]) }
-}
-
 // A copy of the sorted map's entries has each setting once, in the tree's order.
 proof fn PathMap.lists_every_setting(self, listed: [Entry<V>]) {
   spec all = @settings.entries()
@@ -106,9 +80,7 @@ proof fn PathMap.lists_every_setting(self, listed: [Entry<V>]) {
 
   claim paths.is_in_tree_order(listed.map(entry => entry.path))
 
-  @settings.is_ascending_when_valid()
   keys_sort_paths(all, listed.map(entry => entry.path))
-  outlines.sorting_gives_tree_order(listed.map(entry => entry.path))
 }
 
 proof fn keys_sort_paths<T: Any>(all: [sorted.Entry<Text, T>], listed: [TreePath]) {

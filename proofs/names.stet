@@ -22,16 +22,11 @@ spec fn spells_names(key: [u8]) -> Bool {
 proof fn names_join(left: [u8], separator: u8, right: [u8]) {
   claim names_in(left + [separator] + right, separator)
     == names_in(left, separator) + names_in(right, separator)
-
-  parts_join(left, separator, right)
-  filter_join(left.parts(separator), right.parts(separator), part => part.size > 0)
 }
 
 proof fn one_name(name: [u8]) {
   require not name.has('/')
   claim names_in(name, '/') == if name.size > 0 { [name] } else { [] }
-
-  parts_one(name, '/')
 }
 
 // No name reaches across the end of a key.
@@ -41,9 +36,6 @@ proof fn names_after_key(key: [u8], rest: [u8]) {
 
   spec start = key[..key.size - 1]
   prove key == start + ['/']
-  names_join(start, '/', rest)
-  names_join(start, '/', [])
-  one_name([])
 }
 
 proof fn key_has_names(names: [[u8]]) {
@@ -55,10 +47,6 @@ proof fn key_has_names(names: [[u8]]) {
     above = names[..names.size - 1]
     key_has_names(above)
     names_after_key(key_of(above), last + ['/'])
-    names_join(last, '/', [])
-    one_name(last)
-    prove key_of(names) == key_of(above) + (last + ['/'])
-    prove names == above + [last]
   } else {
     names_join([], '/', [])
   }
@@ -73,8 +61,6 @@ proof fn child_has_names(key: [u8], name: [u8]) {
   claim is_key(child) and names_in(child, '/') == names_in(key, '/') + [name]
 
   names = names_in(key, '/')
-  prove (names + [name])[..names.size] == names
-  prove key_of(names + [name]) == child
   key_has_names(names + [name])
 }
 
@@ -89,25 +75,17 @@ proof fn parent_has_names(key: [u8], slash: Int) {
     and names_in(key[..slash + 1], '/') == names[..names.size - 1]
 
   prove key == key_of(names) and are_valid(names)
-  prove names.size > 0
   above = names[..names.size - 1]
   last = names[names.size - 1]
   key_has_names(above)
   prove key == key_of(above) + last + ['/']
-  prove key[key_of(above).size - 1] == '/'
-  prove key_of(above).size == slash + 1
-  prove key[..slash + 1] == key_of(above)
 }
 
 proof fn key_starts_with_ancestor(above: [[u8]], names: [[u8]]) {
   require above.is_prefix_of(names)
   claim key_of(above).is_prefix_of(key_of(names))
 
-  if above.size < names.size {
-    key_starts_with_ancestor(above, names[..names.size - 1])
-  } else {
-    prove above == names
-  }
+  if above.size < names.size { key_starts_with_ancestor(above, names[..names.size - 1]) }
 }
 
 proof fn prefixes_agree(key: [u8], other: [u8]) {
@@ -117,6 +95,7 @@ proof fn prefixes_agree(key: [u8], other: [u8]) {
   spec other_names = names_in(other, '/')
   claim key.is_prefix_of(other) == names.is_prefix_of(other_names)
 
+  // A key ends with a slash, so what follows it can't lengthen its last name.
   if key.is_prefix_of(other) {
     prove other == key + other[key.size..]
     names_after_key(key, other[key.size..])
