@@ -86,11 +86,15 @@ These hold for every map and every path, including paths that were never mention
 - `entries` lists every setting once, and nothing else. Its list and `tidy`'s are sorted, and each setting is followed at once by those beneath it.
 - Putting a map's `entries` in a new map, even with their paths saved as text, gives it the same settings. Putting back what `tidy` returned undoes it.
 
-The proofs are checked for maps of Int, Text, `Int?` and F64. For the first three, "the same value" means the very same. For F64 it allows for what's under Values: tidying is proved to change nothing about a float but the sign of a zero, and a path whose value is NaN may be reported when it hasn't changed, or keep a setting that it doesn't need. Saving and undoing are proved only for Int.
+No index or slice is ever out of range either, though your build still checks some at run time.
 
-The proofs rely on the claims of Stet's own sorted map and text functions. For those four types, no index or slice can be out of range, though your build still checks some at run time. They say nothing of time or memory.
+### Where the proofs stop
+- They're checked for maps of Int, Text, `Int?` and F64, except that saving and undoing are checked only for Int.
+- For the first three, an unchanged value is the very same value. For F64, see Values above: a change in the sign of a zero isn't reported, and it's the only change that tidying can make. A path whose value is NaN may be reported when it hasn't changed, and may keep a setting that it doesn't need.
+- They rely on the claims of Stet's own sorted map and text functions.
+- They cover the calls that return, and say nothing of time or memory.
 
 ## What's only tested
 - That a string literal stands for the path that `parse` gives, and that a bad one stops the build.
 - That deep paths are fast: a test with a setting a million levels deep would run out of time otherwise.
-- Values of other types. The tests compare lookups, reports and tidying with a plain model, on generated edits and on all 1,296 ways to set up four paths.
+- Values of other types, including Sets and a type with its own equality. The tests compare lookups, reports and tidying with a plain model, on generated edits and on all 1,296 ways to set up four paths.
