@@ -1,3 +1,5 @@
+import sim
+
 import inherited { Entry, PathMap, Subtree, TreePath }
 
 test "a path may be a hundred thousand levels deep" {
@@ -40,4 +42,13 @@ test "an edit among thousands of settings finds just its own" {
   for n in 0..6000 { map.set(TreePath.parse("/{n % 3}/{n}"), n % 2) }
   expect map.set("/1", 0).subtrees.map(subtree => subtree.exceptions.size) == [2000]
   expect map.tidy().size == 1000
+}
+
+test "a large value isn't copied for each setting that it overrules" {
+  large = "v".repeat(100_000)
+  var map = PathMap<Text>.new()
+  map.pin("/", large)
+  for n in 0..200 { map.set(TreePath.parse("/users/{n}"), "small") }
+  expect sim.bytes_allocated(() => { map.block("/users") }) < large.size
+  expect sim.bytes_allocated(() => { map.tidy() }) < large.size
 }
