@@ -219,16 +219,25 @@ pub fn PathMap.put(edit self, path: TreePath, take setting: Setting<V>?) -> igno
   claim @is_edit_of(old self, path, old setting) and @is_reported_by(result, old self)
 
   outline = @outline(path)
-  before = @values(outline)
-  match take setting {
-    some(given) => _ = @settings.put(path.key, given)
-    none => _ = @settings.remove(path.key)
+  replaced = match take setting {
+    some(given) => @settings.put(path.key, given)
+    none => @settings.remove(path.key)
   }
 
   // The rest of the proof needs nothing else of the sorted map.
-  prove @differs_only_at(old self, path.key) and identical(@stored(path.key), old setting)
+  prove @differs_only_at(old self, path.key)
+    and identical(@stored(path.key), old setting)
+    and identical(replaced, (old self).stored(path.key))
   proof @outline_shows_edit(old self, outline)
-  report = reports.compare(outline, before, @values(outline))
+
+  // The path's new setting is the first candidate, and its old one is the last.
+  var candidates = @candidates(outline)
+  candidates.push(replaced)
+  before = deciders(outline, candidates, top: candidates.size - 1)
+  after = deciders(outline, candidates, top: 0)
+  proof @deciders_show_edit(old self, outline, candidates, before, after)
+
+  report = reports.compare(outline, candidates.map(candidate => candidate?.given()), before, after)
   proof @covering_is_enough(old self, report)
   report
 }
@@ -298,7 +307,7 @@ pub fn PathMap.tidy(edit self) -> ignorable List<Entry<V>> {
   claim paths.is_in_tree_order(result.map(entry => entry.path))
 
   outline = @outline(TreePath.root())
-  values = @values(outline)
+  needless = @find_needless(outline)
   var removed = List<Entry<V>>()
   for at, path in outline.paths {
     invariant @settings.is_valid()
@@ -325,18 +334,39 @@ pub fn PathMap.tidy(edit self) -> ignorable List<Entry<V>> {
       every later in at..outline.paths.size { entry.path < outline.paths[later] }
     }
 
-    proof { (old self).follows_parent(outline, at) }
-    from_above = if outline.parents[at] is some(parent) { values[parent] } else { none }
-
-    // The outline's values are those from before any setting was removed.
-    prove (values[at] == from_above) == (old self).is_needless(path.key)
-    if values[at] != from_above { continue }
+    if not needless[at] { continue }
     if @settings.remove(path.key) is some(setting) { removed.push(Entry { path, setting }) }
   }
 
   proof @tidying_is_right(old self)
   proof outlines.sorting_gives_tree_order(removed.map(entry => entry.path))
   removed
+}
+
+// Whether each path in an outline of the whole map could do without a setting.
+fn PathMap.find_needless(self, outline: Outline) -> List<Bool> {
+  proved require @is_outlined_by(outline) and outline.paths[0] == TreePath.root()
+  claim result.size == outline.paths.size
+  claim every at in 0..result.size { result[at] == @is_needless(outline.paths[at].key) }
+
+  candidates = @candidates(outline)
+  found = deciders(outline, candidates, top: 0)
+  var needless = List<Bool>()
+  for at, parent in outline.parents {
+    invariant needless.size == at
+    invariant every done in 0..at { needless[done] == @is_needless(outline.paths[done].key) }
+
+    proof {
+      @decider_is_right(outline, candidates, 0, found, at)
+      @decider_is_right(outline, candidates, 0, found, parent else 0)
+      @follows_parent(outline, at)
+    }
+
+    from_above = if parent is some(above) { candidates[found[above]]?.given() } else { none }
+    needless.push(candidates[found[at]]?.given() == from_above)
+  }
+
+  needless
 }
 
 // The top path, and each one beneath it that has a setting.
@@ -358,24 +388,37 @@ fn PathMap.outline(self, top: TreePath) -> Outline {
   Outline.new(listed)
 }
 
-// What `get` returns for each of the outline's paths, without starting from the root each time.
-fn PathMap.values(self, outline: Outline) -> List<V?> {
-  proved require @is_outlined_by(outline)
-  claim result.size == outline.paths.size
-  claim every at in 0..result.size { identical(result[at], @value_of(outline.paths[at].key)) }
+// The settings that could decide the outline's paths: each one's own, and then the one that the top
+// would inherit. They're borrowed, since a pin's value may be large and decide many paths.
+fn PathMap.candidates(self, outline: Outline) -> List<read Setting<V>?> {
+  from self
+  claim result.size == outline.paths.size + 1 and @has_candidates(outline, result, top: 0)
 
-  var deciders = List<read Setting<V>?>()
-  for at, path in outline.paths {
-    invariant deciders.size == at
-    invariant every done in 0..at { identical(deciders[done], @ruling(outline.paths[done].key)) }
+  top = outline.paths[0]
+  proof @inherits_from_parent(top)
+  var found = outline.paths.map(path => @setting_at(path))
+  found.push(if top.parent() is some(parent) { @decision(parent)?.setting } else { none })
+  found
+}
 
-    proof @follows_parent(outline, at)
-    deciders.push(match outline.parents[at] {
-      none => @decision(path)?.setting
-      some(parent) if deciders[parent] is some(:pin(_)) => deciders[parent]
-      some(_) => @setting_at(path)
-    })
+// The position of the candidate that decides each of the outline's paths, if the top's own setting
+// is the one at `top`. This doesn't start from the root each time, as `get` would.
+fn deciders<V>(outline: Outline, candidates: [read Setting<V>?], top: Size) -> List<Size> {
+  proved require outline.paths.size < candidates.size and top < candidates.size
+  claim result.size == outline.paths.size and are_deciders(outline, candidates, top, result)
+
+  var found = List<Size>()
+  for at, parent in outline.parents {
+    invariant found.size == at and are_deciders(outline, candidates, top, found)
+
+    (above, own) = match parent {
+      some(position) => (found[position], at)
+      none => (outline.paths.size, top)
+    }
+
+    is_inherited = candidates[above] is some(:pin(_)) or candidates[own] is none
+    found.push(if is_inherited { above } else { own })
   }
 
-  deciders.map(decider => copy decider?.given())
+  found
 }

@@ -62,26 +62,33 @@ pub spec fn Subtree.could_join(self, inner: Subtree<V>) -> Bool {
 }
 
 // This is `==`, except that a NaN is also the same as itself.
-pub spec fn is_same<V: Equal>(a: V?, b: V?) -> Bool { a == b or identical(a, b) }
+pub spec fn is_same<V: Exact + Equal>(a: V?, b: V?) -> Bool { a == b or identical(a, b) }
 
-// Compares the values that the outline's paths had before an edit and after it. A path that isn't
-// listed is taken to have the values of the nearest listed one above it.
+// Compares the values that the outline's paths had before an edit and after it, which are given as
+// positions in `values`. A path that isn't listed is taken to have the values of the nearest listed
+// one above it.
 internal fn compare<V: Equal + Copy + Owned>(
   outline: Outline,
-  before: [V?],
-  after: [V?],
+  values: [read V?],
+  before: [Size],
+  after: [Size],
 ) -> Report<V> {
   proved require before.size == outline.paths.size == after.size
+  proved require every position in before { position < values.size }
+  proved require every position in after { position < values.size }
+
+  spec had = before.map(position => values[position])
+  spec has = after.map(position => values[position])
   claim every path: TreePath {
-    result.covers(path) == (outline.nearest(path) is some(at) and before[at] != after[at])
+    result.covers(path) == (outline.nearest(path) is some(at) and had[at] != has[at])
   }
 
   claim every path: TreePath {
     every subtree in result.subtrees {
       if subtree.covers(path) {
         outline.nearest(path) is some(at)
-          and is_same(subtree.before, before[at])
-          and is_same(subtree.after, after[at])
+          and is_same(subtree.before, had[at])
+          and is_same(subtree.after, has[at])
       }
     }
   }
@@ -94,11 +101,11 @@ internal fn compare<V: Equal + Copy + Owned>(
     invariant owners.size == at
     invariant every done in 0..at {
       match owners[done] {
-        none => before[done] == after[done]
-        some(owner) => before[done] != after[done]
+        none => had[done] == has[done]
+        some(owner) => had[done] != has[done]
           and owner < subtrees.size
-          and is_same(subtrees[owner].before, before[done])
-          and is_same(subtrees[owner].after, after[done])
+          and is_same(subtrees[owner].before, had[done])
+          and is_same(subtrees[owner].after, has[done])
       }
     }
 
@@ -139,14 +146,20 @@ internal fn compare<V: Equal + Copy + Owned>(
     proof outline.parent_is_nearest(at)
     var owner = if outline.parents[at] is some(parent) { owners[parent] } else { none }
     if owner is some(outer)
-        and (subtrees[outer].before != before[at] or subtrees[outer].after != after[at]) {
+        and (subtrees[outer].before != values[before[at]]
+          or subtrees[outer].after != values[after[at]]) {
       subtrees[outer].exceptions.push(path)
       owner = none
     }
 
-    if owner is none and before[at] != after[at] {
+    if owner is none and values[before[at]] != values[after[at]] {
       owner = subtrees.size
-      subtrees.push(Subtree { root: path, exceptions: [], before: before[at], after: after[at] })
+      subtrees.push(Subtree {
+        root: path,
+        exceptions: [],
+        before: values[before[at]],
+        after: values[after[at]],
+      })
     }
 
     owners.push(owner)

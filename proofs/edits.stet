@@ -101,6 +101,91 @@ proof fn PathMap.follows_parent(self, outline: Outline, at: Int) {
   }
 }
 
+// These are the candidates for the outline's paths, with the top's own setting at `top`.
+spec fn PathMap.has_candidates(
+  self,
+  outline: Outline,
+  candidates: [read Setting<V>?],
+  top: Int,
+) -> Bool {
+  key = outline.paths[0].key.bytes
+  0 <= top < candidates.size
+    and outline.paths.size < candidates.size
+    and identical(candidates[top], @stored(key))
+    and identical(candidates[outline.paths.size], @ruling(key[..key.size - 1]))
+    and every at in 1..outline.paths.size {
+      identical(candidates[at], @stored(outline.paths[at].key))
+    }
+}
+
+// Each is the path's own candidate, unless it has none or the one from above is a pin.
+spec fn are_deciders<V>(
+  outline: Outline,
+  candidates: [read Setting<V>?],
+  top: Int,
+  found: [Size],
+) -> Bool {
+  found.size <= outline.paths.size < candidates.size
+    and 0 <= top < candidates.size
+    and (every decider in found { decider < candidates.size })
+    and every at in 0..found.size {
+      above = if outline.parents[at] is some(parent) { found[parent] } else { outline.paths.size }
+      own = if at == 0 { top } else { at }
+      found[at]
+        == if candidates[above] is some(:pin(_)) or candidates[own] is none { above } else { own }
+    }
+}
+
+proof fn PathMap.decider_is_right(
+  self,
+  outline: Outline,
+  candidates: [read Setting<V>?],
+  top: Int,
+  found: [Size],
+  at: Int,
+) {
+  require @is_outlined_by(outline), @has_candidates(outline, candidates, top)
+  require are_deciders(outline, candidates, top, found), 0 <= at < found.size
+  claim identical(candidates[found[at]], @ruling(outline.paths[at].key))
+  decreases at
+
+  @follows_parent(outline, at)
+  if outline.parents[at] is some(parent) {
+    @decider_is_right(outline, candidates, top, found, parent)
+  }
+}
+
+// One list of candidates serves for the map as it is and as it was.
+proof fn PathMap.deciders_show_edit(
+  self,
+  was: PathMap<V>,
+  outline: Outline,
+  candidates: [read Setting<V>?],
+  before: [Size],
+  after: [Size],
+) {
+  spec last = outline.paths.size + 1
+
+  require @is_outlined_by(outline), was.is_outlined_by(outline)
+  require @differs_only_at(was, outline.paths[0].key), @has_candidates(outline, candidates, 0)
+  require last < candidates.size, identical(candidates[last], was.stored(outline.paths[0].key))
+  require before.size == outline.paths.size == after.size
+  require are_deciders(outline, candidates, last, before)
+  require are_deciders(outline, candidates, 0, after)
+
+  claim every at in 0..outline.paths.size {
+    identical(candidates[before[at]], was.ruling(outline.paths[at].key))
+      and identical(candidates[after[at]], @ruling(outline.paths[at].key))
+  } by {
+    was.decider_is_right(outline, candidates, last, before, at)
+    @decider_is_right(outline, candidates, 0, after, at)
+  }
+
+  key = outline.paths[0].key.bytes
+  @edit_stays_beneath(was, key, key[..key.size - 1])
+  prove was.has_candidates(outline, candidates, last)
+}
+
 // A path beneath the top is decided as the nearest listed one is.
 proof fn PathMap.follows_nearest(self, outline: Outline, path: TreePath) {
   require @is_listed_in(outline)
