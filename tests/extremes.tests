@@ -52,3 +52,15 @@ test "a large value isn't copied for each setting that it overrules" {
   expect sim.bytes_allocated(() => { map.block("/users") }) < large.size
   expect sim.bytes_allocated(() => { map.tidy() }) < large.size
 }
+
+// Comparing it with itself for each of them would run out of time.
+test "a large value isn't compared for each setting that it overrules" {
+  large = List.filled(100_000, "v").map(text => "{text}")
+  var map = PathMap<List<Text>>.new()
+  for n in 0..20_000 { map.set(TreePath.parse("/users/{n}"), []) }
+  map.pin("/", [])
+  expect map.pin("/", large).subtrees.size == 1
+  expect map.pin("/", large).is_empty()
+  expect map.block("/users").is_empty()
+  expect map.tidy().size == 20_001
+}

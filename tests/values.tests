@@ -30,20 +30,27 @@ test "tidying tells a value of none from a barrier" {
   expect limits.get("/a") is none and limits.get("/a/b/c") is some(none)
 }
 
-test "a NaN never equals itself, so it counts as changed and is never tidied away" {
+test "a NaN that an edit doesn't touch isn't reported" {
   var map = PathMap<F64>.new()
   map.set("/a", 0.0 / 0.0)
-  map.set("/a/b", 0.0 / 0.0)
-  expect map.set("/", 1.5).covers("/a")
-  expect map.tidy().is_empty()
+  expect map.clear(each("/", "/a/b")).is_empty()
+  expect map.set("/", 1.5).subtrees
+    == [Subtree { root: "/", exceptions: ["/a"], before: none, after: 1.5 }]
 }
 
-test "tidying keeps a pin of NaN, and what it overrules" {
+test "tidying keeps a pin of NaN, and removes what it overrules" {
   var map = PathMap<F64>.new()
   map.pin("/a", 0.0 / 0.0)
   map.set("/a/b", 2.0)
-  expect map.tidy().is_empty()
+  expect map.tidy() == [Entry { path: "/a/b", setting: :value(2.0) }]
   expect map.get("/a/b")?.is_nan() == true
+}
+
+test "one setting's NaN doesn't equal another's, so it's a change, and isn't tidied away" {
+  var map = PathMap<F64>.new()
+  map.set("/a", 0.0 / 0.0)
+  expect map.set("/a/b", 0.0 / 0.0).covers("/a/b")
+  expect map.tidy().is_empty()
 }
 
 const negative_zero: F64 = -0.0
