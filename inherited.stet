@@ -187,6 +187,7 @@ pub fn PathMap.entries(self) -> List<Entry<V>> {
 // Gives the path a value, which the paths beneath it inherit.
 pub fn PathMap.set(edit self, path: TreePath, take value: V) -> ignorable Report<V> {
   claim @is_edit_of(old self, path, :value(old value)) and @is_reported_by(result, old self)
+  claim @is_limited_to(result, old self, path)
 
   @put(path, :value(value))
 }
@@ -194,6 +195,7 @@ pub fn PathMap.set(edit self, path: TreePath, take value: V) -> ignorable Report
 // Stops the path, and those beneath it, from inheriting anything but a pin from above.
 pub fn PathMap.block(edit self, path: TreePath) -> ignorable Report<V> {
   claim @is_edit_of(old self, path, :barrier) and @is_reported_by(result, old self)
+  claim @is_limited_to(result, old self, path)
 
   @put(path, :barrier)
 }
@@ -202,6 +204,7 @@ pub fn PathMap.block(edit self, path: TreePath) -> ignorable Report<V> {
 // the pin is cleared or replaced.
 pub fn PathMap.pin(edit self, path: TreePath, take value: V) -> ignorable Report<V> {
   claim @is_edit_of(old self, path, :pin(old value)) and @is_reported_by(result, old self)
+  claim @is_limited_to(result, old self, path)
 
   @put(path, :pin(value))
 }
@@ -209,6 +212,7 @@ pub fn PathMap.pin(edit self, path: TreePath, take value: V) -> ignorable Report
 // Removes the path's own setting, if it has one.
 pub fn PathMap.clear(edit self, path: TreePath) -> ignorable Report<V> {
   claim @is_edit_of(old self, path, none) and @is_reported_by(result, old self)
+  claim @is_limited_to(result, old self, path)
 
   @put(path, none)
 }
@@ -217,6 +221,7 @@ pub fn PathMap.clear(edit self, path: TreePath) -> ignorable Report<V> {
 // changed. It visits each setting beneath the path.
 pub fn PathMap.put(edit self, path: TreePath, take setting: Setting<V>?) -> ignorable Report<V> {
   claim @is_edit_of(old self, path, old setting) and @is_reported_by(result, old self)
+  claim @is_limited_to(result, old self, path)
 
   outline = @outline(path)
   replaced = match take setting {
@@ -276,6 +281,20 @@ pub spec fn PathMap.is_reported_by(self, report: Report<V>, was: PathMap<V>) -> 
     }
 }
 
+// The report only covers paths that the edited setting decides, or used to. That doesn't go by
+// `==`, so it's also true of a value that doesn't equal itself.
+pub spec fn PathMap.is_limited_to(
+  self,
+  report: Report<V>,
+  was: PathMap<V>,
+  edited: TreePath,
+) -> Bool {
+  opaque
+  every path: TreePath {
+    if report.covers(path) { @decides(edited, path) or was.decides(edited, path) }
+  }
+}
+
 // Removes the settings that make no difference to any path's value now, and returns them in the
 // order of `entries`. That includes those that a pin overrules, and a pin that repeats the value
 // from above it, though either could have mattered to a later edit.
@@ -291,6 +310,11 @@ pub fn PathMap.tidy(edit self) -> ignorable List<Entry<V>> {
         none => @get(path) is not none
       }
     }
+  }
+
+  // None that's left is overruled.
+  claim every path: TreePath {
+    if @setting_at(path) is not none { @decides(path, path) }
   }
 
   // A setting is either left as it was, or removed and returned.
