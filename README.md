@@ -53,7 +53,7 @@ Tidying goes by the values that paths have now. So it removes what a pin overrul
 ## Values
 Values can be of any type that can be copied and compared with `==`, and **it's `==` that says whether a value changed.**
 - Some values are equal and yet can be told apart, such as 0.0 and -0.0, or two Sets in different orders. An edit from one to the other takes effect but isn't reported, and tidying may swap them: with 0.0 on "/" and -0.0 on "/a", it leaves "/a" with 0.0.
-- A float's NaN doesn't equal itself. So a path whose value is NaN is reported by every edit at or above it, and tidying keeps that path's setting.
+- A float's NaN doesn't equal itself. So going from one setting's NaN to another's is reported as a change, and tidying keeps a NaN that repeats the one above it. A path that's still decided by the same setting is never reported.
 - A value may itself be optional. Then `get` returns `some(none)` for a value of none, and `none` beneath a barrier. Reports and tidying tell the two apart.
 
 If either of the first two matters to you, give the value a type with its own equality:
@@ -80,9 +80,9 @@ These hold for every map and every path, including paths that were never mention
 - `parse` gives just the names that were written, and fails just when one is invalid. A path that's printed reads back the same.
 - A lookup finds the shallowest pin, or else the nearest value or barrier, and names its path. `get` returns that setting's value.
 - An edit changes the setting on its own path, and no other.
-- An edit's report covers exactly the paths whose values changed. It covers each once, with its old and new values. `is_empty` is true just when no value changed.
+- An edit's report covers exactly the paths whose values changed. It covers each once, with its old and new values. `is_empty` is true just when no value changed. It only covers paths that the edited setting decides, or used to.
 - A report is sorted and concise. It has no empty subtree, no needless exception, and no subtree that could be joined to the one that it's cut out of.
-- Tidying changes no path's value. Each setting that it leaves is as it was, and gives its path a different value from the one above. It returns the ones that it removed, once each.
+- Tidying changes no path's value. Each setting that it leaves is as it was, isn't overruled, and gives its path a different value from the one above. It returns the ones that it removed, once each.
 - `entries` lists every setting once, and nothing else. Its list and `tidy`'s are sorted, and each setting is followed at once by those beneath it.
 - Putting a map's `entries` in a new map, even with their paths saved as text, gives it the same settings. Putting back what `tidy` returned undoes it.
 
@@ -90,7 +90,7 @@ No index or slice is ever out of range either, though your build still checks so
 
 ### Where the proofs stop
 - They're checked for maps of Int, Text, `Int?` and F64, except that saving and undoing are checked only for Int.
-- For the first three, an unchanged value is the very same value. For F64, see Values above: a change in the sign of a zero isn't reported, and it's the only change that tidying can make. A path whose value is NaN may be reported when it hasn't changed, and may keep a setting that it doesn't need.
+- For the first three, an unchanged value is the very same value. For F64, see Values above: a change in the sign of a zero isn't reported, and it's the only change that tidying can make. NaNs from two different settings count as different values, so an edit between them may be reported, a report may be split at them, and tidying may keep both.
 - They rely on the claims of Stet's own sorted map and text functions.
 - They cover the calls that return, and say nothing of time or memory.
 

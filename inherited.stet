@@ -244,6 +244,7 @@ pub fn PathMap.put(edit self, path: TreePath, take setting: Setting<V>?) -> igno
 
   report = reports.compare(outline, candidates.map(candidate => candidate?.given()), before, after)
   proof @covering_is_enough(old self, report)
+  proof @report_is_limited(old self, outline, candidates, before, after, report)
   report
 }
 
@@ -386,8 +387,9 @@ fn PathMap.find_needless(self, outline: Outline) -> List<Bool> {
       @follows_parent(outline, at)
     }
 
-    from_above = if parent is some(above) { candidates[found[above]]?.given() } else { none }
-    needless.push(candidates[found[at]]?.given() == from_above)
+    from_above = if parent is some(above) { candidates[found[above]] } else { none }
+    is_overruled = from_above is some(:pin(_))
+    needless.push(is_overruled or candidates[found[at]]?.given() == from_above?.given())
   }
 
   needless

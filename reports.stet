@@ -80,7 +80,8 @@ internal fn compare<V: Equal + Copy + Owned>(
   spec had = before.map(position => values[position])
   spec has = after.map(position => values[position])
   claim every path: TreePath {
-    result.covers(path) == (outline.nearest(path) is some(at) and had[at] != has[at])
+    result.covers(path)
+      == (outline.nearest(path) is some(at) and before[at] != after[at] and had[at] != has[at])
   }
 
   claim every path: TreePath {
@@ -101,8 +102,9 @@ internal fn compare<V: Equal + Copy + Owned>(
     invariant owners.size == at
     invariant every done in 0..at {
       match owners[done] {
-        none => had[done] == has[done]
-        some(owner) => had[done] != has[done]
+        none => before[done] == after[done] or had[done] == has[done]
+        some(owner) => before[done] != after[done]
+          and had[done] != has[done]
           and owner < subtrees.size
           and is_same(subtrees[owner].before, had[done])
           and is_same(subtrees[owner].after, has[done])
@@ -144,16 +146,19 @@ internal fn compare<V: Equal + Copy + Owned>(
 
     // So far, all that's beneath this path has its parent's owner.
     proof outline.parent_is_nearest(at)
-    var owner = if outline.parents[at] is some(parent) { owners[parent] } else { none }
-    if owner is some(outer)
-        and (subtrees[outer].before != values[before[at]]
-          or subtrees[outer].after != values[after[at]]) {
-      subtrees[outer].exceptions.push(path)
-      owner = none
+    if outline.parents[at] is some(parent) {
+      if agree(values, before[at], before[parent]) and agree(values, after[at], after[parent]) {
+        owners.push(owners[parent])
+        continue
+      }
+
+      if owners[parent] is some(outer) { subtrees[outer].exceptions.push(path) }
     }
 
-    if owner is none and values[before[at]] != values[after[at]] {
-      owner = subtrees.size
+    if agree(values, before[at], after[at]) {
+      owners.push(none)
+    } else {
+      owners.push(subtrees.size)
       subtrees.push(Subtree {
         root: path,
         exceptions: [],
@@ -161,9 +166,15 @@ internal fn compare<V: Equal + Copy + Owned>(
         after: values[after[at]],
       })
     }
-
-    owners.push(owner)
   }
 
   Report { subtrees }
+}
+
+// Whether the values at two positions are the same. One is never compared with itself, which would
+// be slow if it's large, and false if it's a NaN.
+fn agree<V: Equal>(values: [read V?], one: Size, other: Size) -> Bool {
+  proved require one < values.size and other < values.size
+
+  one == other or values[one] == values[other]
 }

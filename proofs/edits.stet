@@ -81,7 +81,7 @@ proof fn PathMap.top_comes_first(self, top: TreePath, found: [TreePath], listed:
 proof fn PathMap.inherits(self, above: [u8], key: [u8]) {
   require above.is_prefix_of(key)
   require every size in above.size + 1..=key.size { @stored(key[..size]) is none }
-  claim identical(@ruling(key), @ruling(above))
+  claim identical(@ruling(key), @ruling(above)) and @source_size(key) == @source_size(above)
 
   if above.size < key.size { @inherits(above, key[..key.size - 1]) }
 }
@@ -93,6 +93,7 @@ proof fn PathMap.follows_parent(self, outline: Outline, at: Int) {
   spec key = outline.paths[at].key.bytes
   claim if outline.parents[at] is some(parent) {
     identical(@ruling(key[..key.size - 1]), @ruling(outline.paths[parent].key))
+      and @source_size(key[..key.size - 1]) == @source_size(outline.paths[parent].key)
   }
 
   if outline.parents[at] is some(parent) {
@@ -146,7 +147,12 @@ proof fn PathMap.decider_is_right(
 ) {
   require @is_outlined_by(outline), @has_candidates(outline, candidates, top)
   require are_deciders(outline, candidates, top, found), 0 <= at < found.size
+  require top == 0 or top > outline.paths.size
   claim identical(candidates[found[at]], @ruling(outline.paths[at].key))
+  claim if found[at] == top {
+    @source_size(outline.paths[at].key) == outline.paths[0].key.size
+  }
+
   decreases at
 
   @follows_parent(outline, at)
@@ -155,7 +161,26 @@ proof fn PathMap.decider_is_right(
   }
 }
 
-// One list of candidates serves for the map as it is and as it was.
+// `before` and `after` are the deciders on either side of an edit of the outline's top. They share
+// one list of candidates, which ends with the setting that was replaced.
+spec fn PathMap.has_deciders(
+  self,
+  was: PathMap<V>,
+  outline: Outline,
+  candidates: [read Setting<V>?],
+  before: [Size],
+  after: [Size],
+) -> Bool {
+  last = outline.paths.size + 1
+  @is_outlined_by(outline)
+    and was.is_outlined_by(outline)
+    and @has_candidates(outline, candidates, 0)
+    and was.has_candidates(outline, candidates, last)
+    and before.size == outline.paths.size == after.size
+    and are_deciders(outline, candidates, last, before)
+    and are_deciders(outline, candidates, 0, after)
+}
+
 proof fn PathMap.deciders_show_edit(
   self,
   was: PathMap<V>,
@@ -164,26 +189,76 @@ proof fn PathMap.deciders_show_edit(
   before: [Size],
   after: [Size],
 ) {
-  spec last = outline.paths.size + 1
-
-  require @is_outlined_by(outline), was.is_outlined_by(outline)
-  require @differs_only_at(was, outline.paths[0].key), @has_candidates(outline, candidates, 0)
-  require last < candidates.size, identical(candidates[last], was.stored(outline.paths[0].key))
-  require before.size == outline.paths.size == after.size
-  require are_deciders(outline, candidates, last, before)
-  require are_deciders(outline, candidates, 0, after)
-
+  require @has_deciders(was, outline, candidates, before, after)
   claim every at in 0..outline.paths.size {
     identical(candidates[before[at]], was.ruling(outline.paths[at].key))
       and identical(candidates[after[at]], @ruling(outline.paths[at].key))
   } by {
-    was.decider_is_right(outline, candidates, last, before, at)
+    was.decider_is_right(outline, candidates, outline.paths.size + 1, before, at)
     @decider_is_right(outline, candidates, 0, after, at)
   }
+}
 
-  key = outline.paths[0].key.bytes
-  @edit_stays_beneath(was, key, key[..key.size - 1])
-  prove was.has_candidates(outline, candidates, last)
+// A path keeps its decider unless that's the top's old setting or its new one. Those only decide
+// another listed path if they're pins.
+proof fn PathMap.decider_is_kept(
+  self,
+  was: PathMap<V>,
+  outline: Outline,
+  candidates: [read Setting<V>?],
+  before: [Size],
+  after: [Size],
+  at: Int,
+) {
+  spec last = outline.paths.size + 1
+
+  require @has_deciders(was, outline, candidates, before, after), 0 <= at < before.size
+
+  claim before[at] == after[at]
+    or before[at] == last and (at == 0 or candidates[last] is some(:pin(_)))
+    or after[at] == 0 and (at == 0 or candidates[0] is some(:pin(_)))
+
+  decreases at
+
+  if outline.parents[at] is some(parent) {
+    @decider_is_kept(was, outline, candidates, before, after, parent)
+  }
+}
+
+proof fn PathMap.report_is_limited(
+  self,
+  was: PathMap<V>,
+  outline: Outline,
+  candidates: [read Setting<V>?],
+  before: [Size],
+  after: [Size],
+  report: Report<V>,
+) {
+  spec top = outline.paths[0]
+
+  require @has_deciders(was, outline, candidates, before, after)
+  require every path: TreePath {
+    if report.covers(path) {
+      outline.nearest(path) is some(at) and before[at] != after[at]
+    }
+  }
+
+  claim @is_limited_to(report, was, top)
+
+  prove every path: TreePath {
+    if report.covers(path) { @decides(top, path) or was.decides(top, path) }
+  } by {
+    at = outline.nearest(path) else 0
+    @decider_is_kept(was, outline, candidates, before, after, at)
+
+    @decider_is_right(outline, candidates, 0, after, at)
+    @follows_nearest(outline, path)
+    @decides_by_size(top, path)
+
+    was.decider_is_right(outline, candidates, outline.paths.size + 1, before, at)
+    was.follows_nearest(outline, path)
+    was.decides_by_size(top, path)
+  }
 }
 
 // A path beneath the top is decided as the nearest listed one is.
@@ -191,6 +266,7 @@ proof fn PathMap.follows_nearest(self, outline: Outline, path: TreePath) {
   require @is_listed_in(outline)
   claim if outline.nearest(path) is some(at) {
     identical(@ruling(path.key), @ruling(outline.paths[at].key))
+      and @source_size(path.key) == @source_size(outline.paths[at].key)
   }
 
   if outline.nearest(path) is some(at) { @inherits(outline.paths[at].key, path.key) }
@@ -210,7 +286,13 @@ proof fn PathMap.edit_stays_beneath(self, was: PathMap<V>, edited: [u8], key: [u
 // After an edit of its top, an outline's paths stand for all those that could have changed.
 proof fn PathMap.outline_shows_edit(self, was: PathMap<V>, outline: Outline) {
   require was.is_outlined_by(outline), @differs_only_at(was, outline.paths[0].key)
+
+  spec top = outline.paths[0].key.bytes
   claim @is_outlined_by(outline)
+  claim identical(@ruling(top[..top.size - 1]), was.ruling(top[..top.size - 1])) by {
+    @edit_stays_beneath(was, top, top[..top.size - 1])
+  }
+
   claim every path: TreePath {
     match outline.nearest(path) {
       none => identical(@value_of(path.key), was.value_of(path.key))

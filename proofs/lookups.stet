@@ -55,6 +55,14 @@ proof fn PathMap.source_decides(self, key: [u8]) {
   if not key.is_empty() { @source_decides(key[..key.size - 1]) }
 }
 
+proof fn PathMap.decides_by_size(self, source: TreePath, path: TreePath) {
+  claim if source.contains(path) and @source_size(path.key) == source.key.size {
+    @decides(source, path)
+  }
+
+  @source_decides(path.key)
+}
+
 spec fn PathMap.is_first_from(self, key: [u8], first: sorted.Entry<Text, Setting<V>>?) -> Bool {
   (if first is some(entry) {
     not entry.key.bytes.less(key) and identical(@stored(entry.key), some(entry.value))

@@ -2,9 +2,11 @@
 
 part of inherited
 
-// The key has the same value as the path above it.
+// The key is beneath a pin, or has the same value as the path above it.
 spec fn PathMap.is_needless(self, key: [u8]) -> Bool {
-  key.is_empty() or @value_of(key) == @value_of(key[..key.size - 1])
+  key.is_empty()
+    or @ruling(key[..key.size - 1]) is some(:pin(_))
+    or @value_of(key) == @value_of(key[..key.size - 1])
 }
 
 spec fn PathMap.is_tidied_from(self, was: PathMap<V>) -> Bool {
@@ -18,14 +20,10 @@ spec fn PathMap.is_tidied_from(self, was: PathMap<V>) -> Bool {
 }
 
 // A setting that's kept wasn't beneath a pin, and no pin is added, so it still decides its own key.
-// The exception is beneath a pin of NaN, but then that pin is kept too.
 proof fn PathMap.value_is_kept(self, was: PathMap<V>, key: [u8]) {
   require @is_tidied_from(was), key.size <= 1 << 48
   claim is_same(@value_of(key), was.value_of(key))
   claim if @ruling(key) is some(:pin(_)) { was.ruling(key) is some(:pin(_)) }
-  claim if was.ruling(key) is some(:pin(value)) and value != value {
-    identical(@ruling(key), was.ruling(key))
-  }
 
   if not key.is_empty() { @value_is_kept(was, key[..key.size - 1]) }
 }
@@ -54,5 +52,12 @@ proof fn PathMap.tidying_is_right(self, was: PathMap<V>) {
   } by {
     @value_is_kept(was, path.key.bytes[..path.key.size - 1])
     @inherits_from_parent(path)
+  }
+
+  claim every path: TreePath {
+    if @stored(path.key) is not none { @decides(path, path) }
+  } by {
+    @value_is_kept(was, path.key.bytes[..path.key.size - 1])
+    @decides_by_size(path, path)
   }
 }
