@@ -86,10 +86,10 @@ These hold for every map and every path, including paths that were never mention
 - `entries` lists every setting once, and nothing else. Its list and `tidy`'s are sorted, and each setting is followed at once by those beneath it.
 - Putting a map's `entries` in a new map, even with their paths saved as text, gives it the same settings. Putting back what `tidy` returned undoes it.
 
-No index or slice is ever out of range either, though your build still checks some at run time.
+No index or slice is ever out of range either, though your build still checks some at run time, and no call loops forever.
 
 ### Where the proofs stop
-- They're checked for maps of Int, Text, `Int?` and F64, except that saving and undoing are checked only for Int.
+- They're checked for maps of Int, Text, `Int?` and F64.
 - For the first three, an unchanged value is the very same value. For F64, see Values above: a change in the sign of a zero isn't reported, and it's the only change that tidying can make. NaNs from two different settings count as different values, so an edit between them may be reported, a report may be split at them, and tidying may keep both.
 - They rely on the claims of Stet's own sorted map and text functions.
 - They cover the calls that return, and say nothing of time or memory.

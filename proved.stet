@@ -9,14 +9,15 @@ import ./paths
 
 // A map that's saved by `entries`, with its paths as text, and is loaded by `put`, has the settings
 // that it had.
-pub fn save_and_load(map: PathMap<Int>) -> PathMap<Int> {
-  claim succeeds and every path: TreePath { result.setting_at(path) == map.setting_at(path) }
+fn save_and_load<V: Equal + Copy + Owned>(map: PathMap<V>) -> PathMap<V> {
+  claim succeeds
+    and every path: TreePath { identical(result.setting_at(path), map.setting_at(path)) }
 
   saved = map.entries()
-  var loaded = PathMap<Int>.new()
+  var loaded = PathMap<V>.new()
   for at, entry in saved {
     invariant every path: TreePath {
-      loaded.setting_at(path) is none or loaded.setting_at(path) == map.setting_at(path)
+      loaded.setting_at(path) is none or identical(loaded.setting_at(path), map.setting_at(path))
     }
 
     invariant every done in saved[..at] { loaded.setting_at(done.path) is not none }
@@ -30,13 +31,13 @@ pub fn save_and_load(map: PathMap<Int>) -> PathMap<Int> {
 }
 
 // Putting back what `tidy` returned undoes it.
-pub fn tidy_and_undo(edit map: PathMap<Int>) {
-  claim every path: TreePath { map.setting_at(path) == (old map).setting_at(path) }
+fn tidy_and_undo<V: Equal + Copy + Owned>(edit map: PathMap<V>) {
+  claim every path: TreePath { identical(map.setting_at(path), (old map).setting_at(path)) }
 
   removed = map.tidy()
   for at, entry in removed {
     invariant every path: TreePath {
-      map.setting_at(path) == (old map).setting_at(path)
+      identical(map.setting_at(path), (old map).setting_at(path))
         or any later in at..removed.size { removed[later].path == path }
     }
 
@@ -45,20 +46,39 @@ pub fn tidy_and_undo(edit map: PathMap<Int>) {
 }
 
 // A generic function is proved for the types that it's called with, so this calls them all.
-fn use_every_method<V: Equal + Copy + Owned>(path: TreePath, value: V) {
-  var map = PathMap<V>.new()
-  map.set(path, value)
+fn use_every_method<V: Equal + Copy + Owned>(take start: PathMap<V>, path: TreePath, value: V) {
+  var map = start
+  _ = (map.get(path), map.lookup(path), map.setting_at(path), map.entries())
+  _ = save_and_load(map)
+  tidy_and_undo(edit map)
+
+  report = map.set(path, value)
+  _ = (report.covers(path), report.is_empty())
   map.pin(path, value)
   map.block(path)
   map.clear(path)
-  map.tidy()
-  _ = (map.get(path), map.lookup(path), map.setting_at(path), map.entries())
 }
 
-pub fn prove_for_other_types(path: TreePath, text: Text, limit: Int?, number: F64) {
-  use_every_method(path, text)
-  use_every_method(path, limit)
-  use_every_method(path, number)
+pub fn prove_for_each_type(
+  path: TreePath,
+  counts: (PathMap<Int>, Int),
+  texts: (PathMap<Text>, Text),
+  limits: (PathMap<Int?>, Int?),
+  numbers: (PathMap<F64>, F64),
+) {
+  claim terminates
+
+  use_every_method(counts.0, path, counts.1)
+  use_every_method(texts.0, path, texts.1)
+  use_every_method(limits.0, path, limits.1)
+  use_every_method(numbers.0, path, numbers.1)
+}
+
+pub fn use_every_path_method(text: Str, separator: Ascii, other: TreePath) {
+  claim terminates
+
+  path = TreePath.parse(text, separator)
+  _ = (path.parent(), path.names(), path.contains(other), "{path}", path.child(text))
 }
 
 // `==` is exact for these, so tidying leaves each path with the very value that it had.
