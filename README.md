@@ -66,13 +66,19 @@ ExactFloat is Equal {
 }
 ```
 
+Such an equality has to be transitive, so don't give it a tolerance. If 1 equals 2 and 2 equals 3, tidying may turn a 3 into a 1, and a report may miss a change.
+
 ## Paths
 A string literal can stand for a `TreePath`, and is checked when the program is built. For other text, use `TreePath.parse(text)`, or `path.child(name)` to go exactly one level down. A path also has `parent()`, `names()` and `contains(other)`.
 
-Extra separators are ignored, so "a/b" and "/a//b/" are the same path, and "" is the root. Names are compared byte for byte. One that's empty, "." or "..", or has a slash in it, fails with `InvalidName`.
+Extra separators are ignored, so "a/b" and "/a//b/" are the same path, and "" is the root. Names are compared byte for byte. One that's empty, "." or "..", or has a slash in it, fails with `InvalidName`. Paths sort as their text would with a slash on the end, so "/app-old" comes before "/app".
 
 ## Speed
-A lookup searches a sorted map at most once for each level of the path, and skips the levels where no setting ends or branches off. So its time grows with the size of the path plus the sizes of the settings' paths that it meets, and not with the square of its depth. An edit also visits each setting beneath its path, and tidying visits them all. With a million settings four levels deep, bench/main.stet measured about 2 µs for a lookup, 5 µs for an edit of a leaf, and half a second to edit the root or to tidy. A lookup took about 2 ms with one setting a million levels deep, and also in a chain of 2,000 nested settings.
+A lookup searches a sorted map at most once for each level of the path, and skips the levels where no setting ends or branches off. So its time grows with the size of the path plus the sizes of the settings' paths that it meets, and not with the square of its depth. An edit also visits each setting beneath its path, and tidying visits them all. With a million settings four levels deep, bench/main.stet measured about 2 µs for a lookup, 3 µs for an edit of a leaf, and under a second to edit the root or to tidy. A lookup took about 2 ms with one setting a million levels deep, and also in a chain of 2,000 nested settings.
+
+`report.covers` goes through the whole report on each call, which took about 35 µs with 50,000 exceptions. To refresh many paths after a large edit, loop over `subtrees` or call `get`.
+
+An edit copies only the values in its report, and tidying copies none. But each subtree has its own `before` and `after`, even if you ignore the report, so pinning 100 KB over 10,000 different settings takes 1 GB. Make large values `Frozen`, as in `PathMap<Frozen<Text>>`, and they're shared.
 
 ## What's proved
 These hold for every map and every path, including paths that were never mentioned:
@@ -97,4 +103,5 @@ No index or slice is ever out of range either, though your build still checks so
 ## What's only tested
 - That a string literal stands for the path that `parse` gives, and that a bad one stops the build.
 - That deep paths are fast: a test with a setting a million levels deep would run out of time otherwise.
+- That a large value isn't copied or compared for each setting that it overrules.
 - Values of other types, including Sets and a type with its own equality. The tests compare lookups, reports and tidying with a plain model, on generated edits and on all 1,296 ways to set up four paths.

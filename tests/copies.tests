@@ -41,3 +41,11 @@ test "an edit copies only the values in its report, and tidying copies none" (ed
 
   expect sim.bytes_allocated(() => { map.tidy() }) / value_size == 0
 }
+
+test "a report shares a value that's Frozen, however many subtrees have it" {
+  var map = PathMap<Frozen<Text>>.new()
+  for n in 0..20 { map.set(path_of(["{n}"]), Frozen.of("small")) }
+  large = Frozen.of(large_value(:red))
+  allocated = sim.bytes_allocated(() => { expect map.pin("/", large).subtrees.size == 21 })
+  expect allocated / value_size == 0
+}

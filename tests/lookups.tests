@@ -37,8 +37,8 @@ test "the shallowest pin overrules values, barriers and pins, until it's cleared
 
 test "entries lists each setting just before those beneath it" {
   var map = PathMap<Int>.new()
-  for text in ["/b", "/a/x", "/ab", "/a", "/", "/b"] { map.set(TreePath.parse(text), 1) }
-  expect map.entries().map(entry => "{entry.path}") == ["/", "/a", "/a/x", "/ab", "/b"]
+  for text in ["/b", "/a/x", "/ab", "/a", "/", "/b", "/a-"] { map.set(TreePath.parse(text), 1) }
+  expect map.entries().map(entry => "{entry.path}") == ["/", "/a-", "/a", "/a/x", "/ab", "/b"]
 }
 
 test "entries agrees with the model" (edits: [Edit]) {
