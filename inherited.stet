@@ -111,7 +111,6 @@ fn PathMap.decision(self, path: TreePath) -> Decision<V>? {
     invariant key.size <= at and key.bytes == path.key.bytes[..key.size]
     invariant identical(nearest?.setting, @ruling(path.key.bytes[..at]))
       and nearest?.setting is not some(:pin(_))
-    invariant (nearest?.key_size else 0) == @source_size(path.key.bytes[..at])
     invariant next_size <= path.key.size
       and every size in at + 1..next_size { @stored(path.key.bytes[..size]) is none }
 
@@ -378,9 +377,6 @@ fn PathMap.find_needless(self, outline: Outline) -> List<Bool> {
   found = deciders(outline, candidates, top: 0)
   var needless = List<Bool>()
   for at, parent in outline.parents {
-    invariant needless.size == at
-    invariant every done in 0..at { needless[done] == @is_needless(outline.paths[done].key) }
-
     proof {
       @decider_is_right(outline, candidates, 0, found, at)
       @decider_is_right(outline, candidates, 0, found, parent else 0)

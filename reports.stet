@@ -120,7 +120,6 @@ internal fn compare<V: Equal + Copy + Owned>(
       }
     }
 
-    invariant every subtree in subtrees { subtree.covers(subtree.root) }
     invariant every subtree in subtrees {
       every later in at..outline.paths.size {
         subtree.root < outline.paths[later] and not outline.paths[later].contains(subtree.root)

@@ -251,10 +251,12 @@ proof fn PathMap.report_is_limited(
     at = outline.nearest(path) else 0
     @decider_is_kept(was, outline, candidates, before, after, at)
 
+    // Either the new setting decides the path now,
     @decider_is_right(outline, candidates, 0, after, at)
     @follows_nearest(outline, path)
     @decides_by_size(top, path)
 
+    // or the old one used to.
     was.decider_is_right(outline, candidates, outline.paths.size + 1, before, at)
     was.follows_nearest(outline, path)
     was.decides_by_size(top, path)
@@ -289,9 +291,7 @@ proof fn PathMap.outline_shows_edit(self, was: PathMap<V>, outline: Outline) {
 
   spec top = outline.paths[0].key.bytes
   claim @is_outlined_by(outline)
-  claim identical(@ruling(top[..top.size - 1]), was.ruling(top[..top.size - 1])) by {
-    @edit_stays_beneath(was, top, top[..top.size - 1])
-  }
+  claim identical(@ruling(top[..top.size - 1]), was.ruling(top[..top.size - 1]))
 
   claim every path: TreePath {
     match outline.nearest(path) {

@@ -57,7 +57,6 @@ proof fn PathMap.tidying_is_right(self, was: PathMap<V>) {
   claim every path: TreePath {
     if @stored(path.key) is not none { @decides(path, path) }
   } by {
-    @value_is_kept(was, path.key.bytes[..path.key.size - 1])
     @decides_by_size(path, path)
   }
 }
