@@ -7,7 +7,7 @@
 // proved.stet has that line instead.
 pub module
 
-part proofs/edits, proofs/lookups, proofs/tidying
+part batches, proofs/edits, proofs/lookups, proofs/tidying
 
 import sorted { SortedMap }
 
@@ -223,15 +223,7 @@ pub fn PathMap.put(edit self, path: TreePath, take setting: Setting<V>?) -> igno
   claim @is_limited_to(result, old self, path)
 
   outline = @outline(path)
-  replaced = match take setting {
-    some(given) => @settings.put(path.key, given)
-    none => @settings.remove(path.key)
-  }
-
-  // The rest of the proof needs nothing else of the sorted map.
-  prove @differs_only_at(old self, path.key)
-    and identical(@stored(path.key), old setting)
-    and identical(replaced, (old self).stored(path.key))
+  replaced = @store(path, setting)
   proof @outline_shows_edit(old self, outline)
 
   // The path's new setting is the first candidate, and its old one is the last.
@@ -245,6 +237,17 @@ pub fn PathMap.put(edit self, path: TreePath, take setting: Setting<V>?) -> igno
   proof @covering_is_enough(old self, report)
   proof @report_is_limited(old self, outline, candidates, before, after, report)
   report
+}
+
+// Replaces the path's own setting with no report, and returns the one that it had.
+fn PathMap.store(edit self, path: TreePath, take setting: Setting<V>?) -> ignorable Setting<V>? {
+  claim @differs_only_at(old self, path.key) and identical(@stored(path.key), old setting)
+  claim identical(result, (old self).stored(path.key))
+
+  match take setting {
+    some(given) => @settings.put(path.key, given)
+    none => @settings.remove(path.key)
+  }
 }
 
 // The path has the given setting, and every other path has the one that it had.

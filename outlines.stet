@@ -42,6 +42,22 @@ internal fn Outline.new(take paths: List<TreePath>) -> Outline {
   Outline { paths, parents }
 }
 
+// The paths that are in either of two outlines with the same top.
+internal fn Outline.union(self, other: Outline) -> Outline {
+  var merged = List<TreePath>(), next = 0
+  for path in @paths {
+    while next < other.paths.size and not path < other.paths[next] {
+      if other.paths[next] != path { merged.push(other.paths[next]) }
+      next += 1
+    }
+
+    merged.push(path)
+  }
+
+  merged.extend(other.paths[next..])
+  Outline.new(merged)
+}
+
 // The position of the nearest listed path that contains this one.
 internal spec fn Outline.nearest(self, path: TreePath) -> Int? {
   @nearest_before(@paths.size, path)
@@ -118,4 +134,11 @@ proof fn prefix_is_shared(first: [u8], between: [u8], last: [u8]) {
 test "a path's parent is the nearest listed one above it" {
   outline = Outline.new(["/", "/a", "/a/b/c", "/a/b/c/d", "/a/e", "/ab"])
   expect outline.parents == [none, 0, 1, 2, 1, 0]
+}
+
+test "a union has each path once, in order" {
+  one = Outline.new(["/", "/a", "/c", "/c/d"])
+  other = Outline.new(["/", "/a/b", "/c", "/e"])
+  expect one.union(other).paths == ["/", "/a", "/a/b", "/c", "/c/d", "/e"]
+  expect other.union(one).paths == one.union(other).paths
 }

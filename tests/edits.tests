@@ -1,6 +1,6 @@
-import inherited { PathMap, Report, Subtree }
+import inherited { PathMap, Subtree }
 
-import ./helpers { apply, build, path_of }
+import ./helpers { apply, build, check_report }
 import ./model { Color, Edit, Model, actions, probes, small_worlds }
 
 test "a report leaves out the subtrees that have their own settings" {
@@ -64,31 +64,5 @@ test "every edit of every small map agrees with the model" {
 fn check_edit(edit map: PathMap<Color>, edit plain: Model, step: Edit, places: [List<Text>]) {
   was = copy plain
   plain.apply(step)
-  report = apply(edit map, step)
-  for names in places {
-    path = path_of(names)
-    (before, after) = (was.value(names), plain.value(names))
-    expect report.covers(path) == (before != after)
-
-    covering = report.subtrees.filter(subtree => subtree.covers(path))
-    expect covering.size <= 1
-    expect covering.all(subtree => subtree.before == before and subtree.after == after)
-  }
-
-  check_is_concise(report)
-}
-
-// No subtree is empty, no exception is needless, and no two subtrees could be joined.
-fn check_is_concise(report: Report<Color>) {
-  expect report.subtrees.map(subtree => subtree.root).is_sorted()
-  for subtree in report.subtrees {
-    expect subtree.covers(subtree.root) and subtree.exceptions.is_sorted()
-    for exception in subtree.exceptions {
-      expect subtree.covers(exception.parent() else panic("the root is an exception"))
-      expect subtree.exceptions.count(other => other == exception) == 1
-      expect not report.subtrees.any(inner => {
-        inner.root == exception and inner.before == subtree.before and inner.after == subtree.after
-      })
-    }
-  }
+  check_report(apply(edit map, step), was, plain, places)
 }

@@ -1,8 +1,8 @@
-// Makes the model's edits on a real map.
+// Makes the model's edits on a real map, and compares the two.
 
-import inherited { PathMap, Report, TreePath }
+import inherited { Entry, PathMap, Report, Setting, TreePath }
 
-import ./model { Color, Edit, Model }
+import ./model { Action, Color, Edit, Model }
 
 pub fn path_of(names: [Text]) -> TreePath {
   TreePath.parse(names.join("/")) catch _ { panic("the model's names are valid") }
@@ -26,4 +26,50 @@ pub fn build(edits: [Edit]) -> (PathMap<Color>, Model) {
   }
 
   (map, plain)
+}
+
+pub fn entries_of(plain: Model) -> List<Entry<Color>> {
+  entries = plain.actions.filter_map((names, action) => {
+    Entry { path: path_of(names), setting: try setting_of(action) }
+  })
+
+  entries.sorted_by(entry => copy entry.path)
+}
+
+fn setting_of(action: Action) -> Setting<Color>? {
+  match action {
+    :set(color) => :value(color)
+    :block => :barrier
+    :pin(color) => :pin(color)
+    :clear => none
+  }
+}
+
+pub fn check_report(report: Report<Color>, was: Model, plain: Model, places: [List<Text>]) {
+  for names in places {
+    path = path_of(names)
+    (before, after) = (was.value(names), plain.value(names))
+    expect report.covers(path) == (before != after)
+
+    covering = report.subtrees.filter(subtree => subtree.covers(path))
+    expect covering.size <= 1
+    expect covering.all(subtree => subtree.before == before and subtree.after == after)
+  }
+
+  check_is_concise(report)
+}
+
+// No subtree is empty, no exception is needless, and no two subtrees could be joined.
+fn check_is_concise(report: Report<Color>) {
+  expect report.subtrees.map(subtree => subtree.root).is_sorted()
+  for subtree in report.subtrees {
+    expect subtree.covers(subtree.root) and subtree.exceptions.is_sorted()
+    for exception in subtree.exceptions {
+      expect subtree.covers(exception.parent() else panic("the root is an exception"))
+      expect subtree.exceptions.count(other => other == exception) == 1
+      expect not report.subtrees.any(inner => {
+        inner.root == exception and inner.before == subtree.before and inner.after == subtree.after
+      })
+    }
+  }
 }

@@ -1,7 +1,7 @@
 import inherited { Entry, PathMap, Setting, TreePath }
 
-import ./helpers { build, path_of }
-import ./model { Action, Color, Edit, probes, small_worlds }
+import ./helpers { build, entries_of, path_of }
+import ./model { Edit, probes, small_worlds }
 
 test "a path inherits the nearest value" {
   var levels = PathMap<Text>.new()
@@ -43,20 +43,7 @@ test "entries lists each setting just before those beneath it" {
 
 test "entries agrees with the model" (edits: [Edit]) {
   (map, plain) = build(edits)
-  expected = plain.actions.filter_map((names, action) => {
-    Entry { path: path_of(names), setting: try setting_of(action) }
-  })
-
-  expect map.entries() == expected.sorted_by(entry => copy entry.path)
-}
-
-fn setting_of(action: Action) -> Setting<Color>? {
-  match action {
-    :set(color) => :value(color)
-    :block => :barrier
-    :pin(color) => :pin(color)
-    :clear => none
-  }
+  expect map.entries() == entries_of(plain)
 }
 
 test "lookups agree with the model" (edits: [Edit]) { check_lookups(edits) }

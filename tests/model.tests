@@ -43,10 +43,11 @@ pub fn Model.value(self, names: [Text]) -> Color? {
 
 // The paths that are worth looking at: each one that's edited, all those above it, and a child of
 // each of those that's never mentioned.
-pub fn probes(edits: [Edit]) -> List<List<Text>> {
+pub fn probes(edits: [Edit]) -> List<List<Text>> { probes_around(edits.map(step => step.names())) }
+
+pub fn probes_around(edited: [List<Text>]) -> List<List<Text>> {
   var found = Set<List<Text>>()
-  for step in edits {
-    names = step.names()
+  for names in edited {
     for depth in 0..=names.size {
       found.add(names[..depth])
       found.add(names[..depth] + ["unmentioned"])

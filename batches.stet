@@ -1,0 +1,118 @@
+// Changes many paths at once, with one report.
+//
+// A batch is first tried on a sketch, which is a small map of just the settings that could matter.
+// A sketch has a number in place of each value, so that no value is copied, and a setting that's
+// the same before and after is recognized without comparing its value.
+
+part of inherited
+
+// One of the changes in a batch.
+pub type Step<V> = set(TreePath, V) | block(TreePath) | pin(TreePath, V) | clear(TreePath)
+
+// Takes the steps in order, and reports the paths whose values differ before the first and after
+// the last.
+pub fn PathMap.apply(edit self, take steps: List<Step<V>>) -> ignorable Report<V> {
+  report = @preview(steps)
+  for step in take steps { @perform(step) }
+  report
+}
+
+// Returns what `apply` would, and changes nothing.
+pub fn PathMap.preview(self, steps: [Step<V>]) -> Report<V> {
+  scope = @scope(tops_of(steps))
+  settings = scope.map(path => @setting_at(path))
+
+  // A sketch's numbers are positions in this list. The last one stands for no value.
+  var values = settings.map(setting => setting?.given())
+  for step in steps { values.push(step.given()) }
+  values.push(none)
+
+  before = sketch(scope, settings)
+  var after = copy before
+  for position, step in steps { after.perform(step.numbered(scope.size + position)) }
+
+  outline = before.outline(TreePath.root()).union(after.outline(TreePath.root()))
+  had = numbers_along(outline, before, no_value: values.size - 1)
+  has = numbers_along(outline, after, no_value: values.size - 1)
+  reports.compare(outline, values, had, has)
+}
+
+// Takes one step, with no report.
+fn PathMap.perform(edit self, take step: Step<V>) {
+  match take step {
+    :set(path, value) => @store(path, :value(value))
+    :block(path) => @store(path, :barrier)
+    :pin(path, value) => @store(path, :pin(value))
+    :clear(path) => @store(path, none)
+  }
+}
+
+// The paths that the steps name, apart from those that repeat another or are beneath it.
+fn tops_of<V>(steps: [Step<V>]) -> List<TreePath> {
+  var named = List<TreePath>()
+  for step in steps {
+    match step {
+      :set(path, _) | :block(path) | :pin(path, _) | :clear(path) => named.push(path)
+    }
+  }
+
+  named.sort()
+  var tops = List<TreePath>()
+  for path in take named {
+    if not (tops.last() is some(top) and top.contains(path)) { tops.push(path) }
+  }
+
+  tops
+}
+
+// The paths whose settings could decide a value on or beneath these tops: all of those there, and
+// the one that each top would inherit from.
+fn PathMap.scope(self, tops: [TreePath]) -> List<TreePath> {
+  var found = List<TreePath>()
+  for top in tops {
+    if top.parent() is some(parent) and @decision(parent) is some(above) {
+      found.push(TreePath.of_key(parent.key[..above.key_size]))
+    }
+
+    found.extend(@outline(top).paths)
+  }
+
+  found
+}
+
+// A map of these paths' settings, with each one's position in place of its value.
+fn sketch<V>(scope: [TreePath], settings: [read Setting<V>?]) -> PathMap<Size> {
+  var drawn = PathMap<Size>.new()
+  for at, path in scope { drawn.store(path, settings[at]?.numbered(at)) }
+  drawn
+}
+
+// The number that a sketch gives each of the outline's paths.
+fn numbers_along(outline: Outline, drawn: PathMap<Size>, no_value: Size) -> List<Size> {
+  candidates = drawn.candidates(outline)
+  deciders(outline, candidates, top: 0).map(decider => candidates[decider]?.given() else no_value)
+}
+
+fn Step.given(self) -> read V? {
+  match self {
+    :set(_, value) | :pin(_, value) => value
+    :block(_) | :clear(_) => none
+  }
+}
+
+fn Step.numbered(self, number: Size) -> Step<Size> {
+  match self {
+    :set(path, _) => :set(path, number)
+    :block(path) => :block(path)
+    :pin(path, _) => :pin(path, number)
+    :clear(path) => :clear(path)
+  }
+}
+
+fn Setting.numbered(self, number: Size) -> Setting<Size> {
+  match self {
+    :value(_) => :value(number)
+    :barrier => :barrier
+    :pin(_) => :pin(number)
+  }
+}
