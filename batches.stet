@@ -7,7 +7,12 @@
 part of inherited
 
 // One of the changes in a batch.
-pub type Step<V> = set(TreePath, V) | block(TreePath) | pin(TreePath, V) | clear(TreePath)
+pub type Step<V> =
+  | set(TreePath, V)
+  | block(TreePath)
+  | pin(TreePath, V)
+  | clear(TreePath)
+  | remove(TreePath)  // Clears the path, and all those beneath it.
 
 // Takes the steps in order, and reports the paths whose values differ before the first and after
 // the last.
@@ -44,7 +49,19 @@ fn PathMap.perform(edit self, take step: Step<V>) {
     :block(path) => @store(path, :barrier)
     :pin(path, value) => @store(path, :pin(value))
     :clear(path) => @store(path, none)
+    :remove(top) => _ = @take_subtree(top)
   }
+}
+
+// Removes the settings on the top and beneath it, and returns them.
+fn PathMap.take_subtree(edit self, top: TreePath) -> List<Entry<V>> {
+  outline = @outline(top)
+  var taken = List<Entry<V>>()
+  for path in outline.paths {
+    if @store(path, none) is some(setting) { taken.push(Entry { path, setting }) }
+  }
+
+  taken
 }
 
 // The paths that the steps name, apart from those that repeat another or are beneath it.
@@ -52,7 +69,8 @@ fn tops_of<V>(steps: [Step<V>]) -> List<TreePath> {
   var named = List<TreePath>()
   for step in steps {
     match step {
-      :set(path, _) | :block(path) | :pin(path, _) | :clear(path) => named.push(path)
+      :set(path, _) | :block(path) | :pin(path, _) | :clear(path) | :remove(path) =>
+        named.push(path)
     }
   }
 
@@ -96,7 +114,7 @@ fn numbers_along(outline: Outline, drawn: PathMap<Size>, no_value: Size) -> List
 fn Step.given(self) -> read V? {
   match self {
     :set(_, value) | :pin(_, value) => value
-    :block(_) | :clear(_) => none
+    :block(_) | :clear(_) | :remove(_) => none
   }
 }
 
@@ -106,6 +124,7 @@ fn Step.numbered(self, number: Size) -> Step<Size> {
     :block(path) => :block(path)
     :pin(path, _) => :pin(path, number)
     :clear(path) => :clear(path)
+    :remove(top) => :remove(top)
   }
 }
 

@@ -1,7 +1,7 @@
 import inherited { Entry, PathMap, Step, Subtree }
 
 import ./helpers { build, check_report, entries_of, path_of }
-import ./model { Color, Edit, probes_around }
+import ./model { Change, Color, Edit, names_of, probes_around }
 
 test "a preview gives the report that applying does, and changes nothing" {
   var levels = PathMap<Text>.new()
@@ -24,19 +24,40 @@ test "what changes and changes back isn't reported" {
   expect levels.entries() == [Entry { path: "/", setting: :value("warn") }]
 }
 
-test "a batch agrees with the model" (edits: [Edit], batch: [Edit]) {
+test "removing a path takes all that's beneath it, even what's overruled" {
+  var map = PathMap<Int>.new()
+  map.apply([:pin("/a", 1), :set("/a/b", 2), :block("/a/b/c"), :set("/a-", 3), :set("/ab", 4)])
+  expect map.apply([:remove("/a")]).subtrees
+    == [Subtree { root: "/a", exceptions: [], before: 1, after: none }]
+  expect map.entries().map(entry => "{entry.path}") == ["/a-", "/ab"]
+}
+
+test "a removal takes what earlier steps set, and not what later ones do" {
+  var map = PathMap<Int>.new()
+  map.apply([:set("/a/b", 1), :remove("/a"), :set("/a/c", 2), :remove("/nothing")])
+  expect map.entries() == [Entry { path: "/a/c", setting: :value(2) }]
+}
+
+test "a batch agrees with the model" (edits: [Edit], batch: [Change]) {
   (original, was) = build(edits)
   var map = copy original, plain = copy was
-  for step in batch { plain.apply(step) }
+  for change in batch { plain.change(change) }
 
-  steps = batch.map(step => step_of(step))
+  steps = batch.map(change => step_of(change))
   report = map.apply(steps)
   expect original.preview(steps) == report
   expect map.entries() == entries_of(plain)
   check_report(report, was, plain, probes_around(was.actions.keys() + plain.actions.keys()))
 }
 
-fn step_of(step: Edit) -> Step<Color> {
+fn step_of(change: Change) -> Step<Color> {
+  match change {
+    :plain(step) => plain_step(step)
+    :remove(place) => :remove(path_of(names_of(place)))
+  }
+}
+
+fn plain_step(step: Edit) -> Step<Color> {
   path = path_of(step.names())
   match step.action {
     :set(color) => :set(path, color)

@@ -11,13 +11,23 @@ pub type Place = List<Name> where it.size <= 3
 pub type Color = red | blue
 pub type Action = set(Color) | block | pin(Color) | clear
 pub data Edit { place: Place, action: Action }
+pub type Change = plain(Edit) | remove(Place)
 
 // The last action on each path, which is a list of names.
 pub data Model { actions: Map<List<Text>, Action> = Map() }
 
-pub fn Edit.names(self) -> List<Text> { @place.map(name => "{name.spelling}") }
+pub fn names_of(place: Place) -> List<Text> { place.map(name => "{name.spelling}") }
+
+pub fn Edit.names(self) -> List<Text> { names_of(@place) }
 
 pub fn Model.apply(edit self, step: Edit) { @actions[step.names()] = step.action }
+
+pub fn Model.change(edit self, change: Change) {
+  match change {
+    :plain(step) => @apply(step)
+    :remove(place) => @actions.retain((names, _) => not names.starts_with(names_of(place)))
+  }
+}
 
 pub fn Model.action_at(self, names: [Text]) -> Action { @actions.get(names) else :clear }
 
