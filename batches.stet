@@ -12,18 +12,37 @@ pub type Step<V> =
   | block(TreePath)
   | pin(TreePath, V)
   | clear(TreePath)
-  | remove(TreePath)  // Clears the path, and all those beneath it.
+  | remove(TreePath)          // Clears the path, and all those beneath it.
+  | move(TreePath, TreePath)  // Takes the settings on and beneath the first path to the second.
+
+// A move that refused its batch. `position` is its index among the steps, so the first is 0.
+pub data Refusal { position: Size, source: TreePath, destination: TreePath, reason: RefusalReason }
+
+pub type RefusalReason =
+  | beneath_source  // The destination is beneath the source.
+  | occupied        // A setting that isn't being moved is on the destination or beneath it.
+
+pub Refusal is Shown {
+  fn text(self) -> Text {
+    why = match @reason {
+      :beneath_source => "the destination is beneath the source"
+      :occupied => "there's a setting on the destination or beneath it"
+    }
+
+    "the step at index {@position} can't move {@source} to {@destination}: {why}"
+  }
+}
 
 // Takes the steps in order, and reports the paths whose values differ before the first and after
-// the last.
-pub fn PathMap.apply(edit self, take steps: List<Step<V>>) -> ignorable Report<V> {
+// the last. If one is refused, nothing changes.
+pub fn PathMap.apply(edit self, take steps: List<Step<V>>) -> ignorable Report<V> fails Refusal {
   report = @preview(steps)
   for step in take steps { @perform(step) }
   report
 }
 
 // Returns what `apply` would, and changes nothing.
-pub fn PathMap.preview(self, steps: [Step<V>]) -> Report<V> {
+pub fn PathMap.preview(self, steps: [Step<V>]) -> Report<V> fails Refusal {
   scope = @scope(tops_of(steps))
   settings = scope.map(path => @setting_at(path))
 
@@ -34,7 +53,13 @@ pub fn PathMap.preview(self, steps: [Step<V>]) -> Report<V> {
 
   before = sketch(scope, settings)
   var after = copy before
-  for position, step in steps { after.perform(step.numbered(scope.size + position)) }
+  for position, step in steps {
+    if step is :move(source, destination) and after.objection(source, destination) is some(reason) {
+      fail Refusal { position, source, destination, reason }
+    }
+
+    after.perform(step.numbered(scope.size + position))
+  }
 
   outline = before.outline(TreePath.root()).union(after.outline(TreePath.root()))
   had = numbers_along(outline, before, no_value: values.size - 1)
@@ -42,7 +67,16 @@ pub fn PathMap.preview(self, steps: [Step<V>]) -> Report<V> {
   reports.compare(outline, values, had, has)
 }
 
-// Takes one step, with no report.
+// Why this move would be refused, if it would be.
+fn PathMap.objection(self, source: TreePath, destination: TreePath) -> RefusalReason? {
+  if source == destination { return none }
+  if source.contains(destination) { return :beneath_source }
+
+  within = sorted.with_prefix(@settings.iter(), destination.key)
+  if within.any((key, _) => not key.starts_with(source.key)) { :occupied } else { none }
+}
+
+// Takes one step that isn't refused, with no report.
 fn PathMap.perform(edit self, take step: Step<V>) {
   match take step {
     :set(path, value) => @store(path, :value(value))
@@ -50,6 +84,16 @@ fn PathMap.perform(edit self, take step: Step<V>) {
     :pin(path, value) => @store(path, :pin(value))
     :clear(path) => @store(path, none)
     :remove(top) => _ = @take_subtree(top)
+    :move(source, destination) => if source != destination { @move_subtree(source, destination) }
+  }
+}
+
+// All the settings are taken out first, since one may be going to where another is now.
+fn PathMap.move_subtree(edit self, source: TreePath, destination: TreePath) {
+  taken = @take_subtree(source)
+  for entry in take taken {
+    Entry { path, setting } = take entry
+    @store(path.moved(source, destination), setting)
   }
 }
 
@@ -71,6 +115,7 @@ fn tops_of<V>(steps: [Step<V>]) -> List<TreePath> {
     match step {
       :set(path, _) | :block(path) | :pin(path, _) | :clear(path) | :remove(path) =>
         named.push(path)
+      :move(source, destination) => if source != destination { named.extend([source, destination]) }
     }
   }
 
@@ -114,7 +159,7 @@ fn numbers_along(outline: Outline, drawn: PathMap<Size>, no_value: Size) -> List
 fn Step.given(self) -> read V? {
   match self {
     :set(_, value) | :pin(_, value) => value
-    :block(_) | :clear(_) | :remove(_) => none
+    :block(_) | :clear(_) | :remove(_) | :move(_, _) => none
   }
 }
 
@@ -125,6 +170,7 @@ fn Step.numbered(self, number: Size) -> Step<Size> {
     :pin(path, _) => :pin(path, number)
     :clear(path) => :clear(path)
     :remove(top) => :remove(top)
+    :move(source, destination) => :move(source, destination)
   }
 }
 

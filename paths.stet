@@ -120,6 +120,13 @@ pub spec fn names_in(text: [u8], separator: u8) -> [[u8]] {
 // Whether the other path is this one, or is beneath it.
 pub fn TreePath.contains(self, other: TreePath) -> Bool { other.key.starts_with(@key) }
 
+// The path that's in the same place relative to the destination as this one is to the source.
+internal fn TreePath.moved(self, source: TreePath, destination: TreePath) -> TreePath {
+  proved require source.contains(self)
+
+  TreePath { key: destination.key + @key[source.key.size..] }
+}
+
 // A path is its names and nothing else, and `contains` goes by whole names. So "/app" doesn't
 // contain "/apple", and no two spellings of a path can have different settings.
 pub proof fn paths_go_by_names(path: TreePath, other: TreePath) {

@@ -1,7 +1,7 @@
-import inherited { Entry, PathMap, Step, Subtree }
+import inherited { Entry, PathMap, Refusal, RefusalReason, Step, Subtree }
 
 import ./helpers { build, check_report, entries_of, path_of }
-import ./model { Change, Color, Edit, names_of, probes_around }
+import ./model { Change, Color, Edit, Model, Place, names_of, probes_around, small_worlds }
 
 test "a preview gives the report that applying does, and changes nothing" {
   var levels = PathMap<Text>.new()
@@ -19,7 +19,16 @@ test "a preview gives the report that applying does, and changes nothing" {
 test "what changes and changes back isn't reported" {
   var levels = PathMap<Text>.new()
   levels.set("/", "warn")
-  report = levels.apply([:pin("/", "error"), :set("/a", "debug"), :set("/", "warn"), :clear("/a")])
+  report = levels.apply([
+    :pin("/", "error"),
+    :set("/a", "debug"),
+    :set("/", "warn"),
+    :clear("/a"),
+    :remove("/b"),
+    :move("/c", "/d"),
+    :move("/", "/"),
+  ])
+
   expect report.is_empty() and levels.apply([]).is_empty()
   expect levels.entries() == [Entry { path: "/", setting: :value("warn") }]
 }
@@ -39,11 +48,48 @@ test "a removal takes what earlier steps set, and not what later ones do" {
 }
 
 test "a batch agrees with the model" (edits: [Edit], batch: [Change]) {
-  (original, was) = build(edits)
-  var map = copy original, plain = copy was
-  for change in batch { plain.change(change) }
+  (map, plain) = build(edits)
+  check_batch(map, plain, batch)
+}
 
+// Most long batches have a move that's refused, so this leaves those out.
+test "a batch that isn't refused agrees with the model" (edits: [Edit], changes: [Change]) {
+  (map, was) = build(edits)
+  var plain = copy was, batch = List<Change>()
+  for change in changes {
+    plain.change(change) catch _ { continue }
+    batch.push(change)
+  }
+
+  check_batch(map, was, batch)
+}
+
+test "every move and removal in every small map agrees with the model" {
+  set_time_limit(120s)
+  source: Place = each([], [:short], [:short, :short], [:longer])
+  destinations: List<Place> = [[], [:short], [:short, :short], [:longer, :dashed]]
+  for edits in small_worlds() {
+    (map, plain) = build(edits)
+    check_batch(map, plain, [:remove(source)])
+    for destination in destinations { check_batch(map, plain, [:move(source, destination)]) }
+  }
+}
+
+fn check_batch(original: PathMap<Color>, was: Model, batch: [Change]) {
   steps = batch.map(change => step_of(change))
+  var map = copy original, plain = copy was
+  for position, change in batch {
+    plain.change(change) catch refused {
+      :move(source, destination) = steps[position] else panic("only a move is refused")
+      reason = RefusalReason.from_name(refused.name) else panic("the reasons have the same names")
+      expected = Refusal { position, source, destination, reason }
+      expect map.preview(steps) fails previewed and previewed == expected
+      expect map.apply(steps) fails applied and applied == expected
+      expect map.entries() == original.entries()
+      return
+    }
+  }
+
   report = map.apply(steps)
   expect original.preview(steps) == report
   expect map.entries() == entries_of(plain)
@@ -54,6 +100,7 @@ fn step_of(change: Change) -> Step<Color> {
   match change {
     :plain(step) => plain_step(step)
     :remove(place) => :remove(path_of(names_of(place)))
+    :move(source, destination) => :move(path_of(names_of(source)), path_of(names_of(destination)))
   }
 }
 

@@ -1,4 +1,5 @@
-// A slow, plain version of the rules in SPEC.md, which calls none of the package's code.
+// A slow, plain version of the rules in SPEC.md and NOTES.md, which calls none of the package's
+// code.
 
 // Both of the longer names start with the short one. "a-" sorts before "a/", and "ab" after it.
 pub table Name | spelling: Str {
@@ -11,7 +12,8 @@ pub type Place = List<Name> where it.size <= 3
 pub type Color = red | blue
 pub type Action = set(Color) | block | pin(Color) | clear
 pub data Edit { place: Place, action: Action }
-pub type Change = plain(Edit) | remove(Place)
+pub type Change = plain(Edit) | remove(Place) | move(Place, Place)
+pub type Refused = beneath_source | occupied
 
 // The last action on each path, which is a list of names.
 pub data Model { actions: Map<List<Text>, Action> = Map() }
@@ -26,7 +28,27 @@ pub fn Model.change(edit self, change: Change) {
   match change {
     :plain(step) => @apply(step)
     :remove(place) => @actions.retain((names, _) => not names.starts_with(names_of(place)))
+    :move(source, destination) => @move(names_of(source), names_of(destination))
   }
+}
+
+fn Model.move(edit self, source: [Text], destination: [Text]) {
+  if source == destination { return }
+  if destination.starts_with(source) { fail Refused.beneath_source }
+
+  var moved = Map<List<Text>, Action>()
+  for names, action in @actions {
+    if action is :clear { continue }
+    if names.starts_with(source) {
+      moved[destination + names[source.size..]] = action
+    } else if names.starts_with(destination) {
+      fail Refused.occupied
+    } else {
+      moved[names] = action
+    }
+  }
+
+  @actions = moved
 }
 
 pub fn Model.action_at(self, names: [Text]) -> Action { @actions.get(names) else :clear }

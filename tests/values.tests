@@ -88,3 +88,27 @@ test "a type's own equality tells the zeros apart, and makes a NaN equal itself"
   expect map.tidy().map(entry => "{entry.path}") == ["/b/c"]
   expect map.get("/a")?.number.bits() == negative_zero.bits()
 }
+
+test "a batch doesn't report a NaN that the same setting gives before and after" {
+  var map = PathMap<F64>.new()
+  map.apply([:set("/", 0.0 / 0.0), :set("/a/b", 0.0 / 0.0)])
+  expect map.apply([:pin("/a", 1.5), :set("/c", 2.0), :clear("/a"), :remove("/c")]).is_empty()
+  expect map.apply([:move("/a", "/c"), :move("/c", "/a"), :move("/", "/")]).is_empty()
+  expect map.apply([:set("/a", 1.5)]).subtrees.map(subtree => "{subtree.exceptions}") == ["[/a/b]"]
+  expect map.apply([:set("/a/b", 0.0 / 0.0)]).covers("/a/b")
+}
+
+test "a batch beneath a pin of NaN reports nothing" {
+  var map = PathMap<F64>.new()
+  map.apply([:pin("/", 0.0 / 0.0), :set("/a/b", 1.5)])
+  expect map.apply([:move("/a", "/c"), :pin("/d", 2.0), :block("/e/f")]).is_empty()
+}
+
+test "a batch tells a value of none from no value" {
+  var limits = PathMap<Int?>.new()
+  limits.set("/a", none)
+  expect limits.apply([:move("/a", "/b")]).subtrees == [
+    Subtree { root: "/a", exceptions: [], before: some(none), after: none },
+    Subtree { root: "/b", exceptions: [], before: none, after: some(none) },
+  ]
+}
