@@ -61,10 +61,34 @@ pub fn PathMap.preview(self, steps: [Step<V>]) -> Report<V> fails Refusal {
     after.perform(step.numbered(scope.size + position))
   }
 
-  outline = before.outline(TreePath.root()).union(after.outline(TreePath.root()))
+  outline = before.joint_outline(after)
   had = numbers_along(outline, before, no_value: values.size - 1)
   has = numbers_along(outline, after, no_value: values.size - 1)
   reports.compare(outline, values, had, has)
+}
+
+// The steps that would give this map the other's settings. There's one for each path whose own
+// setting differs, in the order of `entries`.
+pub fn PathMap.differences(self, other: PathMap<V>) -> List<Step<V>> {
+  outline = @joint_outline(other)
+  var steps = List<Step<V>>()
+  for path in outline.paths {
+    wanted = other.setting_at(path)
+    if @setting_at(path) == wanted { continue }
+    steps.push(match wanted {
+      some(:value(value)) => :set(path, value)
+      some(:barrier) => :block(path)
+      some(:pin(value)) => :pin(path, value)
+      none => :clear(path)
+    })
+  }
+
+  steps
+}
+
+// The root, and each path that has a setting in either map.
+fn PathMap.joint_outline(self, other: PathMap<V>) -> Outline {
+  @outline(TreePath.root()).union(other.outline(TreePath.root()))
 }
 
 // Why this move would be refused, if it would be.

@@ -1,6 +1,6 @@
 import inherited { Entry, PathMap, Refusal, RefusalReason, Step, Subtree }
 
-import ./helpers { build, check_report, entries_of, path_of }
+import ./helpers { build, check_report, entries_of, path_of, plain_step }
 import ./model { Change, Color, Edit, Model, Place, names_of, probes_around, small_worlds }
 
 test "a preview gives the report that applying does, and changes nothing" {
@@ -101,15 +101,5 @@ fn step_of(change: Change) -> Step<Color> {
     :plain(step) => plain_step(step)
     :remove(place) => :remove(path_of(names_of(place)))
     :move(source, destination) => :move(path_of(names_of(source)), path_of(names_of(destination)))
-  }
-}
-
-fn plain_step(step: Edit) -> Step<Color> {
-  path = path_of(step.names())
-  match step.action {
-    :set(color) => :set(path, color)
-    :block => :block(path)
-    :pin(color) => :pin(path, color)
-    :clear => :clear(path)
   }
 }

@@ -1,6 +1,6 @@
 // Makes the model's edits on a real map, and compares the two.
 
-import inherited { Entry, PathMap, Report, Setting, TreePath }
+import inherited { Entry, PathMap, Report, Setting, Step, TreePath }
 
 import ./model { Action, Color, Edit, Model }
 
@@ -15,6 +15,16 @@ pub fn apply(edit map: PathMap<Color>, step: Edit) -> Report<Color> {
     :block => map.block(path)
     :pin(color) => map.pin(path, color)
     :clear => map.clear(path)
+  }
+}
+
+pub fn plain_step(step: Edit) -> Step<Color> {
+  path = path_of(step.names())
+  match step.action {
+    :set(color) => :set(path, color)
+    :block => :block(path)
+    :pin(color) => :pin(path, color)
+    :clear => :clear(path)
   }
 }
 

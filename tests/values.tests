@@ -72,6 +72,13 @@ test "Sets in different orders are equal, so tidying swaps those too" {
   expect map.get("/a")?.keys() == [1, 2]
 }
 
+test "differences go by ==, so they leave out the two zeros, and always have a NaN" {
+  var mine = PathMap<F64>.new(), other = PathMap<F64>.new()
+  mine.apply([:set("/a", 0.0), :set("/b", 0.0 / 0.0)])
+  other.apply([:set("/a", negative_zero), :set("/b", 0.0 / 0.0)])
+  expect mine.differences(other) is [:set(path, value)] and path == "/b" and value.is_nan()
+}
+
 // This is README.md's way to keep such values apart.
 type ExactFloat { number: F64 }
 

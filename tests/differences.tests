@@ -1,0 +1,47 @@
+import inherited { PathMap, Subtree }
+
+import ./helpers { build, path_of, plain_step }
+import ./model { Edit, names_of }
+
+test "the differences go by each path's own setting, and applying them leaves none" {
+  var mine = PathMap<Text>.new(), other = PathMap<Text>.new()
+  mine.apply([:set("/", "warn"), :pin("/app", "error"), :set("/app/db", "debug"), :block("/tmp")])
+  other.apply([:set("/", "warn"), :set("/app", "error"), :set("/app/db", "debug")])
+  other.set("/web", "info")
+
+  steps = mine.differences(other)
+  expect steps == [:set("/app", "error"), :clear("/tmp"), :set("/web", "info")]
+  expect mine.apply(steps).subtrees == [
+    Subtree { root: "/app/db", exceptions: [], before: "error", after: "debug" },
+    Subtree { root: "/tmp", exceptions: [], before: none, after: "warn" },
+    Subtree { root: "/web", exceptions: [], before: "warn", after: "info" },
+  ]
+
+  expect mine.differences(other).is_empty()
+}
+
+test "a setting that's overruled differs too, though applying that reports nothing" {
+  var mine = PathMap<Int>.new(), other = PathMap<Int>.new()
+  mine.apply([:pin("/", 1), :set("/a", 2), :set("/a-", 2)])
+  other.apply([:pin("/", 1), :pin("/a", 2), :block("/a/b")])
+  steps = mine.differences(other)
+  expect steps == [:clear("/a-"), :pin("/a", 2), :block("/a/b")]
+  expect mine.preview(steps).is_empty()
+}
+
+test "the differences agree with the model" (my_edits: [Edit], other_edits: [Edit]) {
+  (original, was) = build(my_edits)
+  (other, wanted) = build(each(other_edits, my_edits + other_edits))
+  edited = Set.of((my_edits + other_edits).map(step => step.place)).keys()
+  expected = edited
+    .map(place => Edit { place, action: wanted.action_at(names_of(place)) })
+    .filter(step => step.action != was.action_at(step.names()))
+    .sorted_by(step => path_of(step.names()))
+
+  steps = original.differences(other)
+  expect steps == expected.map(step => plain_step(step))
+
+  var mine = copy original
+  mine.apply(steps)
+  expect mine.entries() == other.entries()
+}
