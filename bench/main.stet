@@ -1,6 +1,6 @@
 // Times the package on a map of a million settings, and on very deep ones.
 
-import inherited { PathMap, TreePath }
+import inherited { PathMap, Step, TreePath }
 
 fn timed<E>(title: Str, work: fn() -> Int fails E) fails E {
   start = Clock.monotonic()
@@ -17,6 +17,14 @@ fn exercise(paths: [TreePath]) {
 
   timed("  lookups", () => paths.count(path => map.get(path) is not none))
   timed("  exceptions to an edit of the root", () => map.set("/", 0).subtrees[0].exceptions.size)
+  timed("  subtrees in a preview of a pin", () => map.preview([:pin("/", 0)]).subtrees.size)
+  timed("  differences from an empty map", () => PathMap<Int>.new().differences(map).size)
+  timed("  edits in one batch", () => {
+    var loaded = PathMap<Int>.new()
+    loaded.apply(List.filled_by(paths.size, at => Step<Int>.set(paths[at], at % 3)))
+    paths.size
+  })
+
   timed("  subtrees changed by a pin", () => map.pin("/", 0).subtrees.size)
   timed("  settings tidied away", () => map.tidy().size)
 }

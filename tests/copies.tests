@@ -2,15 +2,16 @@
 
 import sim
 
-import inherited { PathMap, Setting }
+import inherited { PathMap, Report, Setting, Step }
 
 import ./helpers { path_of }
-import ./model { Action, Color, Edit }
+import ./model { Action, Change, Color, Edit, names_of }
 
 // This is far more than a call needs for anything else, so allocated bytes count a value's copies.
 const value_size = 100_000
 
 type Edits = List<Edit> where it.size <= 32
+type Changes = List<Change> where it.size <= 8
 
 fn large_value(color: Color) -> Text { color.name.pad_end(value_size) }
 
@@ -40,6 +41,52 @@ test "an edit copies only the values in its report, and tidying copies none" (ed
   }
 
   expect sim.bytes_allocated(() => { map.tidy() }) / value_size == 0
+}
+
+fn large_step(change: Change) -> Step<Text> {
+  match change {
+    :plain(step) => {
+      path = path_of(step.names())
+      match step.action {
+        :set(color) => :set(path, large_value(color))
+        :block => :block(path)
+        :pin(color) => :pin(path, large_value(color))
+        :clear => :clear(path)
+      }
+    }
+    :remove(place) => :remove(path_of(names_of(place)))
+    :move(source, destination) => :move(path_of(names_of(source)), path_of(names_of(destination)))
+  }
+}
+
+fn count_values(report: Report<Text>) -> Int {
+  report.subtrees.count(subtree => subtree.before is not none)
+    + report.subtrees.count(subtree => subtree.after is not none)
+}
+
+test "a batch copies only the values in its report" (edits: Edits, batch: Changes) {
+  var map = PathMap<Text>.new()
+  for step in edits { map.put(path_of(step.names()), large_setting(step.action)) }
+  var steps = batch.map(change => large_step(change)), reported = 0
+
+  previewing = sim.bytes_allocated(() => {
+    reported = count_values(map.preview(steps)) catch _ { 0 }
+  })
+
+  applying = sim.bytes_allocated(() => {
+    _ = map.apply(replace(edit steps, [])) catch _ {}
+  })
+
+  expect previewing / value_size == reported and applying / value_size == reported
+}
+
+test "the differences copy only the values in their steps" {
+  var mine = PathMap<Text>.new()
+  for n in 0..20 { mine.set(path_of(["{n}"]), large_value(:red)) }
+  var other = copy mine
+  other.apply([:pin("/", large_value(:blue)), :clear("/7")])
+  allocated = sim.bytes_allocated(() => { expect mine.differences(other).size == 2 })
+  expect allocated / value_size == 1
 }
 
 test "a report shares a value that's Frozen, however many subtrees have it" {

@@ -1,6 +1,6 @@
 import sim
 
-import inherited { Entry, PathMap, Subtree, TreePath }
+import inherited { Entry, PathMap, Step, Subtree, TreePath }
 
 test "a path may be a hundred thousand levels deep" {
   deep = TreePath.parse("/a".repeat(100_000))
@@ -63,4 +63,23 @@ test "a large value isn't compared for each setting that it overrules" {
   expect map.pin("/", large).is_empty()
   expect map.block("/users").is_empty()
   expect map.tidy().size == 20_001
+}
+
+test "a batch doesn't compare a large value for each setting that it overrules" {
+  large = List.filled(100_000, "v").map(text => "{text}")
+  users = List.filled_by(20_000, n => TreePath.parse("/users/{n}"))
+  var map = PathMap<List<Text>>.new()
+  map.pin("/", large)
+  expect map.apply(users.map(user => Step<List<Text>>.set(user, []))).is_empty()
+  expect map.apply([:move("/users", "/people"), :pin("/", large)]).is_empty()
+}
+
+test "a batch may move a setting that's a million levels deep" {
+  trunk = "/a".repeat(1_000_000)
+  (deep, moved) = (TreePath.parse("/from{trunk}"), TreePath.parse("/to{trunk}"))
+  var map = PathMap<Int>.new()
+  map.apply([:set("/from", 1), :set(deep, 2)])
+  expect map.apply([:move("/from", "/to")]).subtrees.size == 4
+  expect map.apply([:clear(moved)]).subtrees
+    == [Subtree { root: moved, exceptions: [], before: 2, after: 1 }]
 }
