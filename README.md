@@ -1,5 +1,5 @@
 # inherited
-A map over hierarchical paths, for things like logging levels and folder preferences, which are set on a few paths and inherited by all that's beneath them. The shallowest pin on a path or above it wins. Otherwise the nearest value or barrier decides. Each edit reports the paths whose values it really changed.
+A map over hierarchical paths, for things like logging levels and folder preferences, which are set on a few paths and inherited by all that's beneath them. The shallowest pin on a path or above it wins. Otherwise the nearest value or barrier decides. Each edit, or batch of edits, reports the paths whose values it really changed.
 
 Add it to a program with `stet add PATH/TO/THIS/FOLDER local/inherited`.
 
@@ -45,15 +45,72 @@ A path has at most one setting, which is `:value(v)`, `:barrier` or `:pin(v)`. A
 | `setting_at(path)` | Returns the path's own setting, even if it's overruled. |
 | `entries()` | Lists all the settings, each followed by those beneath it. |
 | `tidy()` | Removes the settings that make no difference, and returns them. |
+| `apply(steps)` | Makes many changes at once, with one report. See Batches below. |
+| `preview(steps)` | Returns the report or the refusal that `apply` would, and changes nothing. |
+| `differences(other)` | Lists the steps that would give this map the other's settings. |
 
 Each of the first five returns a `Report`. Its `subtrees` each have a `root`, the `exceptions` that are cut out of it, and the value that all its paths had `before` and have `after`. One subtree may be inside another's exception. `report.covers(path)` says whether a path changed.
 
 Tidying goes by the values that paths have now. So it removes what a pin overrules, and a pin that repeats the value above it, though either could have mattered to a later edit.
 
+## Batches
+`apply` takes a list of `Step`s in order, and each sees what the earlier ones left. Its report compares the values before the first step with those after the last, so it leaves out a path that changes and changes back.
+
+| Step | What it does |
+|-|-|
+| `:set(path, value)`, `:block(path)`, `:pin(path, value)`, `:clear(path)` | The same as the call of that name. |
+| `:remove(path)` | Removes the path's setting and all those beneath it, overruled or not. |
+| `:move(source, destination)` | Takes each setting on the source or beneath it, overruled or not, to the same place relative to the destination. Only settings move, so the paths inherit from their new place. |
+
+A move to the same path does nothing. Any other move is refused, even if the source has no settings, for the first of these reasons that applies:
+- `:beneath_source`: the destination is beneath the source.
+- `:occupied`: a setting that isn't being moved is on the destination or beneath it. To replace those, `:remove` the destination first.
+
+The first refused step refuses the whole batch, and the map is left as it was. The call fails with a `Refusal`, which has the step's `position` (the first is 0), its `source` and `destination`, and the `reason`.
+
+### Renaming a folder
+```stet
+import local/inherited { PathMap, Refusal }
+
+test "renaming a folder" {
+  var views = PathMap<Text>.new()
+  views.apply([:set("/", "list"), :set("/docs", "grid"), :block("/docs/tax"), :set("/pics", "tiles")])
+
+  report = views.apply([:move("/docs", "/home/papers")])
+  expect report.covers("/docs/letters") and report.covers("/home/papers/letters")
+  expect views.get("/home/papers/letters") == "grid" and views.get("/home/papers/tax") is none
+  expect views.get("/docs") == "list"
+
+  expect views.apply([:move("/pics", "/home")]) fails Refusal { position: 0, reason: :occupied, .. }
+  expect views.get("/pics") == "tiles"
+}
+```
+
+### Reloading a config
+Load the new config into a map of its own, and apply the `differences`. There's one set, block, pin or clear for each path whose own setting differs in kind or value, overruled or not, in the order of `entries`. Those steps are never refused.
+
+```stet
+import local/inherited { PathMap, Subtree }
+
+test "reloading a config" {
+  var levels = PathMap<Text>.new(), loaded = PathMap<Text>.new()
+  levels.apply([:set("/", "warn"), :set("/app/db", "debug"), :block("/tmp")])
+  loaded.apply([:set("/", "warn"), :set("/app/db", "info"), :block("/tmp")])
+
+  steps = levels.differences(loaded)
+  expect steps == [:set("/app/db", "info")]
+  expect levels.preview(steps).subtrees
+    == [Subtree { root: "/app/db", exceptions: [], before: "debug", after: "info" }]
+
+  levels.apply(steps)
+  expect levels.entries() == loaded.entries()
+}
+```
+
 ## Values
 Values can be of any type that can be copied and compared with `==`, and **it's `==` that says whether a value changed.**
-- Some values are equal and yet can be told apart, such as 0.0 and -0.0, or two Sets in different orders. An edit from one to the other takes effect but isn't reported, and tidying may swap them: with 0.0 on "/" and -0.0 on "/a", it leaves "/a" with 0.0.
-- A float's NaN doesn't equal itself. So going from one setting's NaN to another's is reported as a change, and tidying keeps a NaN that repeats the one above it. A path that's still decided by the same setting is never reported.
+- Some values are equal and yet can be told apart, such as 0.0 and -0.0, or two Sets in different orders. An edit from one to the other takes effect but isn't reported, and tidying may swap them: with 0.0 on "/" and -0.0 on "/a", it leaves "/a" with 0.0. `differences` doesn't list them either.
+- A float's NaN doesn't equal itself. So going from one setting's NaN to another's is reported as a change, tidying keeps a NaN that repeats the one above it, and `differences` lists a path where both maps have one. A path that's still decided by the same setting is never reported.
 - A value may itself be optional. Then `get` returns `some(none)` for a value of none, and `none` beneath a barrier. Reports and tidying tell the two apart.
 
 If either of the first two matters to you, give the value a type with its own equality:
@@ -76,9 +133,11 @@ Extra separators are ignored, so "a/b" and "/a//b/" are the same path, and "" is
 ## Speed
 A lookup searches a sorted map at most once for each level of the path, and skips the levels where no setting ends or branches off. So its time grows with the size of the path plus the sizes of the settings' paths that it meets, and not with the square of its depth. An edit also visits each setting beneath its path, and tidying visits them all. With a million settings four levels deep, bench/main.stet measured about 2 µs for a lookup, 3 µs for an edit of a leaf, and under a second to edit the root or to tidy. A lookup took about 2 ms with one setting a million levels deep, and also in a chain of 2,000 nested settings.
 
+A batch or a preview only visits the settings on or beneath the paths that it names, and looks up what those paths inherit. Its sets, blocks, pins and clears share one visit, however many there are, and each move or removal also visits the settings that it takes. With 200,000 settings, test/large_batches.stet measured 0.3 s for a batch that sets the root 20,000 times, and 0.1 s to preview and apply 2,000 batches of ten edits. `differences` visits all of both maps.
+
 `report.covers` goes through the whole report on each call, which took about 35 µs with 50,000 exceptions. To refresh many paths after a large edit, loop over `subtrees` or call `get`.
 
-An edit copies only the values in its report, and tidying copies none. But each subtree has its own `before` and `after`, even if you ignore the report, so pinning 100 KB over 10,000 different settings takes 1 GB. Make large values `Frozen`, as in `PathMap<Frozen<Text>>`, and they're shared.
+An edit, a batch or a preview copies only the values in its report, `differences` copies those in its steps, and tidying copies none. `apply` takes its steps, so they're copied too if you use them afterward. But each subtree has its own `before` and `after`, even if you ignore the report, so pinning 100 KB over 10,000 different settings takes 1 GB. Make large values `Frozen`, as in `PathMap<Frozen<Text>>`, and they're shared.
 
 ## What's proved
 These hold for every map and every path, including paths that were never mentioned:

@@ -36,4 +36,12 @@ fn main() {
   print_report("Replace the pin with warn", levels.set("/app", :warn))
 
   for entry in levels.tidy() { Console.print("Tidied away {entry.path}") }
+
+  var config = PathMap<Level>.new()
+  config.apply([:set("/", :warn), :set("/app/db", :info), :block("/vendor")])
+  print_report("Reload the config", levels.apply(levels.differences(config)))
+  print_report("Rename /app to /shop", levels.apply([:move("/app", "/shop")]))
+  _ = levels.apply([:move("/vendor", "/shop")]) catch refusal {
+    Console.print("Refused: {refusal}")
+  }
 }

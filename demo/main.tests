@@ -21,6 +21,12 @@ test "the demo prints what each edit changed" {
       /app except /app/db: error -> warn
       /app/db: error -> debug
     Tidied away /app
+    Reload the config
+      /app/db: debug -> info
+    Rename /app to /shop
+      /app/db: info -> warn
+      /shop/db: warn -> info
+    Refused: the step at index 0 can't move /vendor to /shop: there's a setting on the destination or beneath it
 
     """
 }
