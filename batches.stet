@@ -36,8 +36,8 @@ pub Refusal is Shown {
 // Takes the steps in order, and reports the paths whose values differ before the first and after
 // the last. If one is refused, nothing changes.
 pub fn PathMap.apply(edit self, take steps: List<Step<V>>) -> ignorable Report<V> fails Refusal {
-  report = @preview(steps)
-  for step in take steps { @perform(step) }
+  report = @preview(steps)  // This finds any refusal before the first change.
+  @run(steps)
   report
 }
 
@@ -48,18 +48,12 @@ pub fn PathMap.preview(self, steps: [Step<V>]) -> Report<V> fails Refusal {
 
   // A sketch's numbers are positions in this list. The last one stands for no value.
   var values = settings.map(setting => setting?.given())
-  for step in steps { values.push(step.given()) }
+  values.append(steps.map(step => step.given()))
   values.push(none)
 
   before = sketch(scope, settings)
   var after = copy before
-  for position, step in steps {
-    if step is :move(source, destination) and after.objection(source, destination) is some(reason) {
-      fail Refusal { position, source, destination, reason }
-    }
-
-    after.perform(step.numbered(scope.size + position))
-  }
+  after.run(List.filled_by(steps.size, at => steps[at].numbered(scope.size + at)))
 
   outline = before.joint_outline(after)
   had = numbers_along(outline, before, no_value: values.size - 1)
@@ -91,6 +85,17 @@ fn PathMap.joint_outline(self, other: PathMap<V>) -> Outline {
   @outline(TreePath.root()).union(other.outline(TreePath.root()))
 }
 
+// Takes the steps until one is refused, with no report.
+fn PathMap.run(edit self, take steps: List<Step<V>>) fails Refusal {
+  for position, step in take steps {
+    if step is :move(source, destination) and @objection(source, destination) is some(reason) {
+      fail Refusal { position, source, destination, reason }
+    }
+
+    @perform(step)
+  }
+}
+
 // Why this move would be refused, if it would be.
 fn PathMap.objection(self, source: TreePath, destination: TreePath) -> RefusalReason? {
   if source == destination { return none }
@@ -100,7 +105,6 @@ fn PathMap.objection(self, source: TreePath, destination: TreePath) -> RefusalRe
   if within.any((key, _) => not key.starts_with(source.key)) { :occupied } else { none }
 }
 
-// Takes one step that isn't refused, with no report.
 fn PathMap.perform(edit self, take step: Step<V>) {
   match take step {
     :set(path, value) => @store(path, :value(value))
