@@ -61,6 +61,80 @@ pub fn PathMap.preview(self, steps: [Step<V>]) -> Report<V> fails Refusal {
   reports.compare(outline, values, had, has)
 }
 
+// This map has the settings that the other would have after the steps.
+pub spec fn PathMap.is_result_of(self, was: PathMap<V>, steps: [Step<V>]) -> Bool {
+  every key: List<u8> { identical(@stored(key), was.setting_after(steps, key)) }
+}
+
+// The setting that a key would have if the steps were taken one at a time.
+spec fn PathMap.setting_after(self, steps: [Step<V>], key: [u8]) -> Setting<V>? {
+  if key.size > 1 << 48 { return none }  // No text is this long.
+  last = steps.last() else return @stored(key)
+  match last.origin(key) {
+    some(origin) => @setting_after(steps[..steps.size - 1], origin)
+    none => last.written()
+  }
+}
+
+// The key whose setting this one has after the step. It's none if the step replaces or removes it.
+spec fn Step.origin(self, key: [u8]) -> [u8]? {
+  match self {
+    :set(path, _) | :block(path) | :pin(path, _) | :clear(path) => if key == path.key.bytes {
+      none
+    } else {
+      key
+    }
+    :remove(top) => if top.key.bytes.is_prefix_of(key) { none } else { key }
+    :move(source, destination) => if source == destination {
+      key
+    } else if destination.key.bytes.is_prefix_of(key) {
+      source.key.bytes + key[destination.key.size..]
+    } else if source.key.bytes.is_prefix_of(key) {
+      none
+    } else {
+      key
+    }
+  }
+}
+
+// The setting that the step puts on a key that has no origin.
+spec fn Step.written(self) -> Setting<V>? {
+  match self {
+    :set(_, value) => :value(value)
+    :block(_) => :barrier
+    :pin(_, value) => :pin(value)
+    :clear(_) | :remove(_) | :move(_, _) => none
+  }
+}
+
+// None of the steps before `end` is refused.
+pub spec fn PathMap.accepts(self, steps: [Step<V>], end: Int) -> Bool {
+  every at in 0..end { @reason_to_refuse(steps, at) is none }
+}
+
+// The refusal is of the first step that's refused, and gives that step's paths and reason.
+pub spec fn PathMap.is_refused_by(self, refusal: Refusal, steps: [Step<V>]) -> Bool {
+  refusal.position < steps.size
+    and @accepts(steps, end: refusal.position)
+    and steps[refusal.position] is :move(source, destination)
+    and (source == refusal.source and destination == refusal.destination)
+    and @reason_to_refuse(steps, refusal.position) == refusal.reason
+}
+
+// Why the step at this position is refused, if it is, once the earlier ones have been taken.
+spec fn PathMap.reason_to_refuse(self, steps: [Step<V>], at: Int) -> RefusalReason? {
+  some(:move(source, destination)) = steps.get(at) else return none
+  if source == destination { return none }
+  if source.contains(destination) { return :beneath_source }
+  is_occupied = any key: List<u8> {
+    destination.key.bytes.is_prefix_of(key)
+      and not source.key.bytes.is_prefix_of(key)
+      and @setting_after(steps[..at], key) is not none
+  }
+
+  if is_occupied { :occupied } else { none }
+}
+
 // The steps that would give this map the other's settings. There's one for each path whose own
 // setting differs, in the order of `entries`.
 pub fn PathMap.differences(self, other: PathMap<V>) -> List<Step<V>> {
@@ -87,25 +161,49 @@ fn PathMap.joint_outline(self, other: PathMap<V>) -> Outline {
 
 // Takes the steps until one is refused, with no report.
 fn PathMap.run(edit self, take steps: List<Step<V>>) fails Refusal {
+  claim if succeeds { (old self).accepts(old steps, end: (old steps).size) }
+  claim if succeeds { @is_result_of(old self, old steps) }
+  claim if fails refusal { (old self).is_refused_by(refusal, old steps) }
+
   for position, step in take steps {
+    invariant (old self).accepts(old steps, end: position)
+    invariant @is_result_of(old self, (old steps)[..position])
+
     if step is :move(source, destination) and @objection(source, destination) is some(reason) {
       fail Refusal { position, source, destination, reason }
     }
 
+    spec last = self
     @perform(step)
+    proof @step_extends_result(last, old self, old steps, position)
   }
 }
 
 // Why this move would be refused, if it would be.
 fn PathMap.objection(self, source: TreePath, destination: TreePath) -> RefusalReason? {
+  claim if source == destination {
+    result is none
+  } else if source.contains(destination) {
+    result == :beneath_source
+  } else if @is_occupied(source, destination) {
+    result == :occupied
+  } else {
+    result is none
+  }
+
   if source == destination { return none }
   if source.contains(destination) { return :beneath_source }
 
   within = sorted.with_prefix(@settings.iter(), destination.key)
-  if within.any((key, _) => not key.starts_with(source.key)) { :occupied } else { none }
+  are_moving = within.map((key, _) => key.starts_with(source.key))
+  proof @prefix_finds_occupants(source, destination, are_moving)
+  if are_moving.has(false) { :occupied } else { none }
 }
 
 fn PathMap.perform(edit self, take step: Step<V>) {
+  proved require if step is :move(source, destination) { not @is_occupied(source, destination) }
+  claim @is_step_from(old self, old step)
+
   match take step {
     :set(path, value) => @store(path, :value(value))
     :block(path) => @store(path, :barrier)
@@ -118,8 +216,23 @@ fn PathMap.perform(edit self, take step: Step<V>) {
 
 // All the settings are taken out first, since one may be going to where another is now.
 fn PathMap.move_subtree(edit self, source: TreePath, destination: TreePath) {
+  proved require source != destination and not @is_occupied(source, destination)
+  claim @is_step_from(old self, :move(source, destination))
+
   taken = @take_subtree(source)
-  for entry in take taken {
+  spec all = taken
+  spec emptied = self
+  for at, entry in take taken {
+    invariant every key: List<u8> {
+      if destination.key.bytes.is_prefix_of(key) and any done in 0..at {
+        all[done].path.key.bytes == source.key.bytes + key[destination.key.size..]
+      } {
+        identical(@stored(key), (old self).stored(source.key.bytes + key[destination.key.size..]))
+      } else {
+        identical(@stored(key), emptied.stored(key))
+      }
+    }
+
     Entry { path, setting } = take entry
     @store(path.moved(source, destination), setting)
   }
@@ -127,9 +240,29 @@ fn PathMap.move_subtree(edit self, source: TreePath, destination: TreePath) {
 
 // Removes the settings on the top and beneath it, and returns them.
 fn PathMap.take_subtree(edit self, top: TreePath) -> List<Entry<V>> {
+  claim @is_step_from(old self, :remove(top))
+  claim every entry in result {
+    top.contains(entry.path) and identical((old self).stored(entry.path.key), some(entry.setting))
+  }
+
+  claim every key: List<u8> {
+    identical(@stored(key), (old self).stored(key))
+      or any entry in result { entry.path.key.bytes == key }
+  }
+
   outline = @outline(top)
   var taken = List<Entry<V>>()
-  for path in outline.paths {
+  for at, path in outline.paths {
+    invariant every done in outline.paths[..at] { @stored(done.key) is none }
+    invariant every entry in taken {
+      top.contains(entry.path) and identical((old self).stored(entry.path.key), some(entry.setting))
+    }
+
+    invariant every key: List<u8> {
+      identical(@stored(key), (old self).stored(key))
+        or @stored(key) is none and any entry in taken { entry.path.key.bytes == key }
+    }
+
     if @store(path, none) is some(setting) { taken.push(Entry { path, setting }) }
   }
 

@@ -7,7 +7,7 @@
 // proved.stet has that line instead.
 pub module
 
-part batches, proofs/edits, proofs/lookups, proofs/tidying
+part batches, proofs/edits, proofs/lookups, proofs/steps, proofs/tidying
 
 import sorted { SortedMap }
 

@@ -44,18 +44,62 @@ internal fn Outline.new(take paths: List<TreePath>) -> Outline {
 
 // The paths that are in either of two outlines with the same top.
 internal fn Outline.union(self, other: Outline) -> Outline {
+  proved require @paths[0] == other.paths[0]
+  claim result.paths[0] == @paths[0]
+  claim every path in @paths { result.paths.has(path) }
+  claim every path in other.paths { result.paths.has(path) }
+  claim terminates
+
   var merged = List<TreePath>(), next = 0
-  for path in @paths {
-    while next < other.paths.size and not path < other.paths[next] {
-      if other.paths[next] != path { merged.push(other.paths[next]) }
+  for at, path in @paths {
+    invariant 0 <= next <= other.paths.size
+    invariant is_merged(merged, @paths, at, other.paths, next)
+    invariant if at == 0 {
+      next == 0 and merged.size == 0
+    } else {
+      next > 0 and merged.size > 0 and merged[0] == @paths[0]
+    }
+
+    while next < other.paths.size and other.paths[next] < path {
+      invariant 0 <= next <= other.paths.size
+      invariant is_merged(merged, @paths, at, other.paths, next)
+      invariant if at == 0 {
+        next == 0 and merged.size == 0
+      } else {
+        next > 0 and merged.size > 0 and merged[0] == @paths[0]
+      }
+
+      merged.push(other.paths[next])
       next += 1
     }
 
+    if next < other.paths.size and other.paths[next] == path { next += 1 }
     merged.push(path)
   }
 
   merged.extend(other.paths[next..])
   Outline.new(merged)
+}
+
+// The paths before each position have been merged, and they all sort before the rest.
+spec fn is_merged(
+  merged: [TreePath],
+  one: [TreePath],
+  at: Int,
+  other: [TreePath],
+  next: Int,
+) -> Bool {
+  one.size > 0
+    and 0 <= at <= one.size
+    and 0 <= next <= other.size
+    and is_ascending(merged)
+    and (every done in 0..at { merged.has(one[done]) })
+    and (every done in 0..next { merged.has(other[done]) })
+    and every path in merged {
+      one[0].contains(path)
+        and (at == one.size or path.key < one[at].key)
+        and (next == other.size or path.key < other[next].key)
+    }
 }
 
 // The position of the nearest listed path that contains this one.

@@ -123,7 +123,9 @@ pub fn TreePath.contains(self, other: TreePath) -> Bool { other.key.starts_with(
 // The path that's in the same place relative to the destination as this one is to the source.
 internal fn TreePath.moved(self, source: TreePath, destination: TreePath) -> TreePath {
   proved require source.contains(self)
+  claim result.key.bytes == destination.key.bytes + @key.bytes[source.key.size..]
 
+  proof moved_has_names(@key, source.key, destination.key)
   TreePath { key: destination.key + @key[source.key.size..] }
 }
 

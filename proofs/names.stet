@@ -121,3 +121,39 @@ proof fn printed_has_names(names: [[u8]]) {
     }
   }
 }
+
+proof fn keys_join(above: [[u8]], rest: [[u8]]) {
+  claim key_of(above + rest) == key_of(above) + key_of(rest)[1..]
+
+  if rest.size > 0 {
+    prove (above + rest)[..above.size + rest.size - 1] == above + rest[..rest.size - 1]
+    keys_join(above, rest[..rest.size - 1])
+  }
+}
+
+// Swapping the start of a key for another key swaps those names, and keeps the rest.
+proof fn moved_has_names(key: [u8], source: [u8], destination: [u8]) {
+  require is_key(key), is_key(source), is_key(destination), source.is_prefix_of(key)
+
+  spec moved = destination + key[source.size..]
+  spec rest = names_in(key[source.size..], '/')
+  claim is_key(moved)
+  claim names_in(key, '/') == names_in(source, '/') + rest
+  claim names_in(moved, '/') == names_in(destination, '/') + rest
+
+  prove key == source + key[source.size..]
+  names_after_key(source, key[source.size..])
+  names_after_key(destination, key[source.size..])
+  prove key == key_of(names_in(key, '/')) and are_valid(names_in(key, '/'))
+  prove source == key_of(names_in(source, '/'))
+  prove destination == key_of(names_in(destination, '/')) and are_valid(names_in(destination, '/'))
+  keys_join(names_in(source, '/'), rest)
+  keys_join(names_in(destination, '/'), rest)
+  prove key[source.size..] == key_of(rest)[1..]
+  prove every at in 0..rest.size {
+    rest[at] == names_in(key, '/')[names_in(source, '/').size + at]
+  }
+
+  prove are_valid(rest)
+  key_has_names(names_in(destination, '/') + rest)
+}

@@ -1,0 +1,70 @@
+// Why each step leaves the settings that `setting_after` says.
+
+part of inherited
+
+// This map is the other one after the step.
+spec fn PathMap.is_step_from(self, was: PathMap<V>, step: Step<V>) -> Bool {
+  every key: List<u8> {
+    match step.origin(key) {
+      some(origin) => identical(@stored(key), was.stored(origin))
+      none => identical(@stored(key), step.written())
+    }
+  }
+}
+
+proof fn PathMap.step_extends_result(
+  self,
+  last: PathMap<V>,
+  first: PathMap<V>,
+  steps: [Step<V>],
+  at: Int,
+) {
+  require 0 <= at < steps.size, last.is_result_of(first, steps[..at])
+  require @is_step_from(last, steps[at])
+  claim @is_result_of(first, steps[..at + 1])
+
+  prove steps[..at + 1][..at].size == at and identical(steps[..at + 1][..at], steps[..at])
+  prove every key: List<u8> {
+    identical(@stored(key), first.setting_after(steps[..at + 1], key))
+  } by {
+    if steps[at].origin(key) is some(origin) {
+      prove identical(last.stored(origin), first.setting_after(steps[..at], origin))
+    }
+  }
+}
+
+spec fn PathMap.is_occupied(self, source: TreePath, destination: TreePath) -> Bool {
+  any key: List<u8> {
+    destination.key.bytes.is_prefix_of(key)
+      and not source.key.bytes.is_prefix_of(key)
+      and @stored(key) is not none
+  }
+}
+
+proof fn PathMap.prefix_finds_occupants(
+  self,
+  source: TreePath,
+  destination: TreePath,
+  are_moving: [Bool],
+) {
+  spec selected = sorted.entries_with_prefix(@settings.entries(), destination.key)
+
+  require are_moving.size == selected.size
+  require every at in 0..selected.size {
+    are_moving[at] == selected[at].key.starts_with(source.key)
+  }
+
+  claim @is_occupied(source, destination) == are_moving.has(false)
+
+  @settings.is_ascending_when_valid()
+  prefix_selects(@settings.entries(), destination.key)
+  prove every entry in selected {
+    destination.key.bytes.is_prefix_of(entry.key) and @stored(entry.key) is not none
+  }
+
+  prove every key: List<u8> {
+    if destination.key.bytes.is_prefix_of(key) and @stored(key) is not none {
+      any entry in selected { entry.key.bytes == key }
+    }
+  }
+}
