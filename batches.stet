@@ -36,6 +36,16 @@ pub Refusal is Shown {
 // Takes the steps in order, and reports the paths whose values differ before the first and after
 // the last. If one is refused, nothing changes.
 pub fn PathMap.apply(edit self, take steps: List<Step<V>>) -> ignorable Report<V> fails Refusal {
+  claim succeeds == (old self).accepts(old steps, end: (old steps).size)
+  claim if fails refusal { (old self).is_refused_by(refusal, old steps) }
+  claim if fails { identical(self, old self) }
+  claim if succeeds {
+    @is_result_of(old self, old steps) and @is_reported_by(result, old self)
+  }
+
+  claim if succeeds { @spares_untouched(result, old self, old steps) }
+  claim if succeeds { identical(result, (old self).preview(old steps)) }
+
   report = @preview(steps)  // This finds any refusal before the first change.
   @run(steps)
   report
@@ -43,7 +53,18 @@ pub fn PathMap.apply(edit self, take steps: List<Step<V>>) -> ignorable Report<V
 
 // Returns what `apply` would, and changes nothing.
 pub fn PathMap.preview(self, steps: [Step<V>]) -> Report<V> fails Refusal {
-  scope = @scope(tops_of(steps))
+  claim succeeds == @accepts(steps, end: steps.size)
+  claim if fails refusal { @is_refused_by(refusal, steps) }
+  claim if succeeds {
+    every applied: PathMap<V> {
+      if applied.is_result_of(self, steps) {
+        applied.is_reported_by(result, self) and applied.spares_untouched(result, self, steps)
+      }
+    }
+  }
+
+  tops = tops_of(steps)
+  scope = @scope(tops)
   settings = scope.map(path => @setting_at(path))
 
   // A sketch's numbers are positions in this list. The last one stands for no value.
@@ -52,13 +73,48 @@ pub fn PathMap.preview(self, steps: [Step<V>]) -> Report<V> fails Refusal {
   values.push(none)
 
   before = sketch(scope, settings)
-  var after = copy before
-  after.run(List.filled_by(steps.size, at => steps[at].numbered(scope.size + at)))
+  numbered = List.filled_by(steps.size, at => steps[at].numbered(scope.size + at))
+  proof {
+    @scope_gives_sketch(before, tops, scope, settings, values)
+    numbering_mirrors(steps, numbered, tops, values, scope.size)
+    @sketch_refuses_alike(before, tops, values, steps, numbered)
+  }
 
-  outline = before.joint_outline(after)
-  had = numbers_along(outline, before, no_value: values.size - 1)
-  has = numbers_along(outline, after, no_value: values.size - 1)
-  reports.compare(outline, values, had, has)
+  spec trial = numbered
+  var after = copy before
+  after.run(numbered)
+
+  proof numbers_stay_in_range(before, after, tops, values, steps, trial)
+  report = compare_sketches(before, after, values)
+  prove every applied: PathMap<V> {
+    if applied.is_result_of(self, steps) {
+      applied.is_reported_by(report, self) and applied.spares_untouched(report, self, steps)
+    }
+  } by {
+    applied.sketch_is_kept(self, before, after, tops, values, steps, trial)
+    applied.sketches_give_report(self, before, after, tops, values, report)
+    applied.sketches_spare_untouched(self, before, after, tops, values, steps, trial, report)
+  }
+
+  report
+}
+
+// The report leaves out each path that the same untouched setting decides before and after. That
+// doesn't go by `==`, so it's also true of a value that doesn't equal itself.
+pub spec fn PathMap.spares_untouched(
+  self,
+  report: Report<V>,
+  was: PathMap<V>,
+  steps: [Step<V>],
+) -> Bool {
+  opaque
+  every source: TreePath {
+    every path: TreePath {
+      if leaves_alone(steps, source.key) and was.decides(source, path) and @decides(source, path) {
+        not report.covers(path)
+      }
+    }
+  }
 }
 
 // This map has the settings that the other would have after the steps.
@@ -105,6 +161,11 @@ spec fn Step.written(self) -> Setting<V>? {
     :pin(_, value) => :pin(value)
     :clear(_) | :remove(_) | :move(_, _) => none
   }
+}
+
+// None of the steps replaces, removes or moves the key's setting.
+spec fn leaves_alone<V>(steps: [Step<V>], key: [u8]) -> Bool {
+  every step in steps { step.origin(key) is some(origin) and origin == key }
 }
 
 // None of the steps before `end` is refused.
@@ -156,6 +217,8 @@ pub fn PathMap.differences(self, other: PathMap<V>) -> List<Step<V>> {
 
 // The root, and each path that has a setting in either map.
 fn PathMap.joint_outline(self, other: PathMap<V>) -> Outline {
+  claim result.paths[0] == TreePath.root() and @is_listed_in(result) and other.is_listed_in(result)
+
   @outline(TreePath.root()).union(other.outline(TreePath.root()))
 }
 
@@ -271,8 +334,12 @@ fn PathMap.take_subtree(edit self, top: TreePath) -> List<Entry<V>> {
 
 // The paths that the steps name, apart from those that repeat another or are beneath it.
 fn tops_of<V>(steps: [Step<V>]) -> List<TreePath> {
+  claim every step in steps { step.stays_within(result) }
+
   var named = List<TreePath>()
-  for step in steps {
+  for at, step in steps {
+    invariant every done in steps[..at] { done.stays_within(named) }
+
     match step {
       :set(path, _) | :block(path) | :pin(path, _) | :clear(path) | :remove(path) =>
         named.push(path)
@@ -280,9 +347,18 @@ fn tops_of<V>(steps: [Step<V>]) -> List<TreePath> {
     }
   }
 
+  outermost(named)
+}
+
+fn outermost(take named: List<TreePath>) -> List<TreePath> {
+  claim every path in old named { is_within(result, path.key) }
+
   named.sort()
+  spec all = named
   var tops = List<TreePath>()
-  for path in take named {
+  for at, path in take named {
+    invariant every done in all[..at] { is_within(tops, done.key) }
+
     if not (tops.last() is some(top) and top.contains(path)) { tops.push(path) }
   }
 
@@ -292,29 +368,82 @@ fn tops_of<V>(steps: [Step<V>]) -> List<TreePath> {
 // The paths whose settings could decide a value on or beneath these tops: all of those there, and
 // the one that each top would inherit from.
 fn PathMap.scope(self, tops: [TreePath]) -> List<TreePath> {
-  var found = List<TreePath>()
-  for top in tops {
-    if top.parent() is some(parent) and @decision(parent) is some(above) {
-      found.push(TreePath.of_key(parent.key[..above.key_size]))
-    }
+  claim every top in tops { @is_in_scope(top, result) }
 
+  var found = List<TreePath>()
+  for at, top in tops {
+    invariant every done in tops[..at] { @is_in_scope(done, found) }
+
+    if @source_above(top) is some(source) { found.push(source) }
     found.extend(@outline(top).paths)
   }
 
   found
 }
 
+// The path whose setting this one would inherit. Unlike `lookup`, this doesn't copy its value.
+fn PathMap.source_above(self, path: TreePath) -> TreePath? {
+  spec size = @source_size(path.key.bytes[..path.key.size - 1])
+  claim if result is some(source) { source.key.bytes == path.key.bytes[..size] } else { size == 0 }
+
+  proof @inherits_from_parent(path)
+  parent = try path.parent()
+  proof @source_decides(parent.key)
+  TreePath.of_key(parent.key[..(try @decision(parent)).key_size])
+}
+
 // A map of these paths' settings, with each one's position in place of its value.
 fn sketch<V>(scope: [TreePath], settings: [read Setting<V>?]) -> PathMap<Size> {
+  proved require settings.size == scope.size
+  claim is_drawn_from(result, scope, settings)
+
   var drawn = PathMap<Size>.new()
-  for at, path in scope { drawn.store(path, settings[at]?.numbered(at)) }
+  for at, path in scope {
+    invariant is_drawn_from(drawn, scope[..at], settings)
+
+    drawn.store(path, settings[at]?.numbered(at))
+  }
+
   drawn
+}
+
+fn compare_sketches<V: Equal + Copy + Owned>(
+  before: PathMap<Size>,
+  after: PathMap<Size>,
+  values: [read V?],
+) -> Report<V> {
+  proved require values.size > 0
+  proved require has_numbers_below(before, values.size) and has_numbers_below(after, values.size)
+  claim is_comparison(result, before, after, values)
+
+  outline = before.joint_outline(after)
+  had = numbers_along(outline, before, no_value: values.size - 1)
+  has = numbers_along(outline, after, no_value: values.size - 1)
+  proof {
+    outline_gives_numbers(before, outline, had, values.size)
+    outline_gives_numbers(after, outline, has, values.size)
+  }
+
+  reports.compare(outline, values, had, has)
 }
 
 // The number that a sketch gives each of the outline's paths.
 fn numbers_along(outline: Outline, drawn: PathMap<Size>, no_value: Size) -> List<Size> {
+  proved require drawn.is_listed_in(outline)
+  claim result.size == outline.paths.size
+  claim every at in 0..result.size {
+    result[at] == (drawn.value_of(outline.paths[at].key) else no_value)
+  }
+
   candidates = drawn.candidates(outline)
-  deciders(outline, candidates, top: 0).map(decider => candidates[decider]?.given() else no_value)
+  found = deciders(outline, candidates, top: 0)
+  prove every at in 0..found.size {
+    candidates[found[at]] == drawn.ruling(outline.paths[at].key)
+  } by {
+    drawn.decider_is_right(outline, candidates, 0, found, at)
+  }
+
+  found.map(decider => candidates[decider]?.given() else no_value)
 }
 
 fn Step.given(self) -> read V? {

@@ -7,7 +7,13 @@
 // proved.stet has that line instead.
 pub module
 
-part batches, proofs/edits, proofs/lookups, proofs/steps, proofs/tidying
+part batches
+part proofs/comparisons
+part proofs/edits
+part proofs/lookups
+part proofs/sketches
+part proofs/steps
+part proofs/tidying
 
 import sorted { SortedMap }
 

@@ -57,6 +57,7 @@ fn use_every_method<V: Equal + Copy + Owned>(take start: PathMap<V>, path: TreeP
   map.pin(path, value)
   map.block(path)
   map.clear(path)
+  _ = map.apply([:remove(path)]) catch refusal { _ = "{refusal}" }
 }
 
 pub fn prove_for_each_type(

@@ -88,7 +88,7 @@ proof fn PathMap.inherits(self, above: [u8], key: [u8]) {
 
 // What a listed path would inherit is what decides its parent in the outline.
 proof fn PathMap.follows_parent(self, outline: Outline, at: Int) {
-  require @is_outlined_by(outline), 0 <= at < outline.paths.size
+  require @is_listed_in(outline), 0 <= at < outline.paths.size
 
   spec key = outline.paths[at].key.bytes
   claim if outline.parents[at] is some(parent) {
@@ -145,7 +145,7 @@ proof fn PathMap.decider_is_right(
   found: [Size],
   at: Int,
 ) {
-  require @is_outlined_by(outline), @has_candidates(outline, candidates, top)
+  require @is_listed_in(outline), @has_candidates(outline, candidates, top)
   require are_deciders(outline, candidates, top, found), 0 <= at < found.size
   require top == 0 or top > outline.paths.size
   claim identical(candidates[found[at]], @ruling(outline.paths[at].key))

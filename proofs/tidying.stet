@@ -32,7 +32,8 @@ proof fn PathMap.inherits_from_parent(self, path: TreePath) {
   spec above = path.key.bytes[..path.key.size - 1]
   claim match path.parent() {
     some(parent) => identical(@ruling(above), @ruling(parent.key))
-    none => @ruling(above) is none
+      and @source_size(above) == @source_size(parent.key)
+    none => @ruling(above) is none and @source_size(above) == 0
   }
 }
 
