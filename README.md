@@ -149,13 +149,17 @@ These hold for every map and every path, including paths that were never mention
 - A report is sorted and concise. It has no empty subtree, no needless exception, and no subtree that could be joined to the one that it's cut out of.
 - Tidying changes no path's value. Each setting that it leaves is as it was, isn't overruled, and gives its path a different value from the one above. It returns the ones that it removed, once each.
 - `entries` lists every setting once, and nothing else. Its list and `tidy`'s are sorted, and each setting is followed at once by those beneath it.
+- A batch leaves the settings that its steps would leave one at a time. It's refused just when a step is, with the first such step's position, paths and reason, and then the map is as it was.
+- A batch's report is exact, sorted and concise, as an edit's is, for the values before the first step and after the last. It leaves out each path that the same untouched setting decides before and after. A preview gives the same report or refusal.
+- After a move, each setting on or beneath the source is in the same place relative to the destination, and every other one is where it was.
+- `differences` has one set, block, pin or clear for each path whose own setting differs, in the order of `entries`, and nothing else. Applying them is never refused, and leaves each path with a setting that's the other map's, or equal to it.
 - Putting a map's `entries` in a new map, even with their paths saved as text, gives it the same settings. Putting back what `tidy` returned undoes it.
 
 No index or slice is ever out of range either, though your build still checks some at run time, and no call loops forever.
 
 ### Where the proofs stop
 - They're checked for maps of Int, Text, `Int?` and F64.
-- For the first three, an unchanged value is the very same value. For F64, see Values above: a change in the sign of a zero isn't reported, and it's the only change that tidying can make. NaNs from two different settings count as different values, so an edit between them may be reported, a report may be split at them, and tidying may keep both.
+- For the first three, an unchanged value is the very same value. For F64, see Values above: a change in the sign of a zero isn't reported, `differences` doesn't list it, and it's the only change that tidying can make. NaNs from two different settings count as different values, so an edit between them may be reported, a report may be split at them, and tidying may keep both.
 - They rely on the claims of Stet's own sorted map and text functions.
 - They cover the calls that return, and say nothing of time or memory.
 
@@ -163,4 +167,6 @@ No index or slice is ever out of range either, though your build still checks so
 - That a string literal stands for the path that `parse` gives, and that a bad one stops the build.
 - That deep paths are fast: a test with a setting a million levels deep would run out of time otherwise.
 - That a large value isn't copied or compared for each setting that it overrules.
-- Values of other types, including Sets and a type with its own equality. The tests compare lookups, reports and tidying with a plain model, on generated edits and on all 1,296 ways to set up four paths.
+- That batches are fast on a large map, and that a NaN that's moved away and back isn't reported.
+- The words of a refusal's message.
+- Values of other types, including Sets and a type with its own equality. The tests compare lookups, reports and tidying with a plain model, on generated edits and on all 1,296 ways to set up four paths. They do the same for generated batches and differences.

@@ -129,6 +129,17 @@ internal fn TreePath.moved(self, source: TreePath, destination: TreePath) -> Tre
   TreePath { key: destination.key + @key[source.key.size..] }
 }
 
+// `moved` has the path's names, with the destination's in place of the source's at the start.
+internal spec fn is_moved(
+  path: TreePath,
+  source: TreePath,
+  destination: TreePath,
+  moved: TreePath,
+) -> Bool {
+  source.name_list().is_prefix_of(path.name_list())
+    and moved.name_list() == destination.name_list() + path.name_list()[source.name_list().size..]
+}
+
 // A path is its names and nothing else, and `contains` goes by whole names. So "/app" doesn't
 // contain "/apple", and no two spellings of a path can have different settings.
 pub proof fn paths_go_by_names(path: TreePath, other: TreePath) {

@@ -4,7 +4,7 @@
 // This covers the whole package, without asking users to prove it for their own types.
 must only panic explicitly
 
-import ./inherited { PathMap, TreePath }
+import ./inherited { PathMap, Step, TreePath }
 import ./paths
 
 // A map that's saved by `entries`, with its paths as text, and is loaded by `put`, has the settings
@@ -45,6 +45,59 @@ fn tidy_and_undo<V: Equal + Copy + Owned>(edit map: PathMap<V>) {
   }
 }
 
+// The differences are never refused, and applying them gives a map the other's settings.
+fn reload<V: Equal + Copy + Owned>(edit map: PathMap<V>, other: PathMap<V>) {
+  claim succeeds and every path: TreePath {
+    identical(map.setting_at(path), other.setting_at(path))
+      or map.setting_at(path) == other.setting_at(path)
+  }
+
+  steps = map.differences(other)
+  spec listed = steps
+  map.apply(steps)
+  prove every path: TreePath {
+    identical(map.setting_at(path), other.setting_at(path))
+      or map.setting_at(path) == other.setting_at(path)
+  } by {
+    (old map).differences_take_effect(other, listed, path)
+  }
+}
+
+// A move never loses or overwrites a setting. This goes by names, and not by the rule for a step.
+fn move<V: Equal + Copy + Owned>(edit map: PathMap<V>, source: TreePath, destination: TreePath) {
+  // One that's outside the source stays where it is,
+  claim every path: TreePath {
+    if (old map).setting_at(path) is not none and not source.contains(path) {
+      identical(map.setting_at(path), (old map).setting_at(path))
+    }
+  }
+
+  // and each of the others is in the same place relative to the destination.
+  claim if succeeds {
+    every path: TreePath {
+      every moved: TreePath {
+        if paths.is_moved(path, source, destination, moved) {
+          identical(map.setting_at(moved), (old map).setting_at(path))
+        }
+      }
+    }
+  }
+
+  steps: List<Step<V>> = [:move(source, destination)]
+  spec listed = steps
+  map.apply(steps)
+  prove listed[..0].is_empty() and (old map).accepts(listed, end: 1)
+  prove every path: TreePath {
+    every moved: TreePath {
+      if paths.is_moved(path, source, destination, moved) {
+        identical(map.setting_at(moved), (old map).setting_at(path))
+      }
+    }
+  } by {
+    paths.moving_goes_by_names(path, source, destination, moved)
+  }
+}
+
 // A generic function is proved for the types that it's called with, so this calls them all.
 fn use_every_method<V: Equal + Copy + Owned>(take start: PathMap<V>, path: TreePath, value: V) {
   var map = start
@@ -57,7 +110,8 @@ fn use_every_method<V: Equal + Copy + Owned>(take start: PathMap<V>, path: TreeP
   map.pin(path, value)
   map.block(path)
   map.clear(path)
-  _ = map.apply([:remove(path)]) catch refusal { _ = "{refusal}" }
+  move(edit map, path, TreePath.root()) catch refusal { _ = "{refusal}" }
+  reload(edit map, PathMap<V>.new())
 }
 
 pub fn prove_for_each_type(

@@ -157,3 +157,20 @@ proof fn moved_has_names(key: [u8], source: [u8], destination: [u8]) {
   prove are_valid(rest)
   key_has_names(names_in(destination, '/') + rest)
 }
+
+internal proof fn moving_goes_by_names(
+  path: TreePath,
+  source: TreePath,
+  destination: TreePath,
+  moved: TreePath,
+) {
+  require is_moved(path, source, destination, moved)
+  claim source.contains(path)
+    and moved.key.bytes == destination.key.bytes + path.key.bytes[source.key.size..]
+
+  prefixes_agree(source.key, path.key)
+  moved_has_names(path.key, source.key, destination.key)
+  expected = destination.key.bytes + path.key.bytes[source.key.size..]
+  prove names_in(expected, '/') == moved.name_list()
+  prove expected == key_of(names_in(expected, '/')) and moved.key.bytes == key_of(moved.name_list())
+}
