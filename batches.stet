@@ -76,7 +76,6 @@ pub fn PathMap.preview(self, steps: [Step<V>]) -> Report<V> fails Refusal {
   numbered = List.filled_by(steps.size, at => steps[at].numbered(scope.size + at))
   proof {
     @scope_gives_sketch(before, tops, scope, settings, values)
-    numbering_mirrors(steps, numbered, tops, values, scope.size)
     @sketch_refuses_alike(before, tops, values, steps, numbered)
   }
 
@@ -209,7 +208,6 @@ pub fn PathMap.differences(self, other: PathMap<V>) -> List<Step<V>> {
   outline = @joint_outline(other)
   var steps = List<Step<V>>()
   for at, path in outline.paths {
-    invariant every step in steps { @is_difference(step, other) }
     invariant every done in outline.paths[..at] {
       @setting_at(done) == other.setting_at(done) or any step in steps { step.path() == done }
     }
@@ -262,16 +260,13 @@ fn PathMap.run(edit self, take steps: List<Step<V>>) fails Refusal {
   claim if fails refusal { (old self).is_refused_by(refusal, old steps) }
 
   for position, step in take steps {
-    invariant (old self).accepts(old steps, end: position)
     invariant @is_result_of(old self, (old steps)[..position])
 
     if step is :move(source, destination) and @objection(source, destination) is some(reason) {
       fail Refusal { position, source, destination, reason }
     }
 
-    spec last = self
     @perform(step)
-    proof @step_extends_result(last, old self, old steps, position)
   }
 }
 
@@ -383,6 +378,7 @@ fn tops_of<V>(steps: [Step<V>]) -> List<TreePath> {
   outermost(named)
 }
 
+// Sorting puts each path just before those beneath it, so only the last top could contain it.
 fn outermost(take named: List<TreePath>) -> List<TreePath> {
   claim every path in old named { is_within(result, path.key) }
 
@@ -404,9 +400,7 @@ fn PathMap.scope(self, tops: [TreePath]) -> List<TreePath> {
   claim every top in tops { @is_in_scope(top, result) }
 
   var found = List<TreePath>()
-  for at, top in tops {
-    invariant every done in tops[..at] { @is_in_scope(done, found) }
-
+  for top in tops {
     if @source_above(top) is some(source) { found.push(source) }
     found.extend(@outline(top).paths)
   }
@@ -440,6 +434,7 @@ fn sketch<V>(scope: [TreePath], settings: [read Setting<V>?]) -> PathMap<Size> {
   drawn
 }
 
+// The report on two sketches, whose numbers are positions in `values`.
 fn compare_sketches<V: Equal + Copy + Owned>(
   before: PathMap<Size>,
   after: PathMap<Size>,

@@ -52,7 +52,6 @@ internal fn Outline.union(self, other: Outline) -> Outline {
 
   var merged = List<TreePath>(), next = 0
   for at, path in @paths {
-    invariant 0 <= next <= other.paths.size
     invariant is_merged(merged, @paths, at, other.paths, next)
     invariant if at == 0 {
       next == 0 and merged.size == 0
@@ -63,11 +62,6 @@ internal fn Outline.union(self, other: Outline) -> Outline {
     while next < other.paths.size and other.paths[next] < path {
       invariant 0 <= next <= other.paths.size
       invariant is_merged(merged, @paths, at, other.paths, next)
-      invariant if at == 0 {
-        next == 0 and merged.size == 0
-      } else {
-        next > 0 and merged.size > 0 and merged[0] == @paths[0]
-      }
 
       merged.push(other.paths[next])
       next += 1

@@ -37,10 +37,6 @@ proof fn numbers_stay_in_range<V>(
   require after.is_result_of(before, numbered)
   claim has_numbers_below(after, values.size)
 
-  prove every at in 0..numbered.size { is_below(numbered[at].written(), values.size) } by {
-    prove steps[at].is_mirrored_by(numbered[at], values)
-  }
-
   prove every key: List<u8> { is_below(after.stored(key), values.size) } by {
     steps_keep_numbers_below(before, numbered, values.size, key)
   }
@@ -69,7 +65,6 @@ proof fn outline_gives_numbers(
   claim every path: TreePath {
     outline.nearest(path) is some(at) and numbers[at] == number_of(drawn, path, count)
   } by {
-    prove outline.paths[0].contains(path)
     drawn.follows_nearest(outline, path)
   }
 }
@@ -142,11 +137,14 @@ proof fn PathMap.sketches_give_report(
         }
       }
   } by {
+    // Within the tops, a path's number stands for its value before the batch,
     was.number_gives_value(before, tops, values, path)
+
+    // and after it.
     @number_gives_value(after, tops, values, path)
-    cases is_within(tops, path.key)
   }
 
+  // From here it's the same as for a single edit.
   @covering_is_enough(was, report)
 }
 
@@ -155,9 +153,7 @@ proof fn PathMap.decider_has_size(self, source: TreePath, path: TreePath) {
   claim @source_size(path.key) == source.key.size
 
   @source_decides(path.key)
-  prove path.key.bytes[..source.key.size] == source.key.bytes
   size = @source_size(path.key)
-  prove size > 0 and @stored(path.key.bytes[..size]) is not none
   decider = TreePath.of_key(path.key[..size])
   prove decider.contains(path) and @setting_at(decider) is not none
 }
@@ -186,10 +182,6 @@ proof fn PathMap.sketches_spare_untouched(
       }
     }
   } by {
-    prove every at in 0..numbered.size {
-      identical(numbered[at].origin(source.key), steps[at].origin(source.key))
-    }
-
     before.untouched_is_kept(numbered, source.key)
     was.decider_has_size(source, path)
     @decider_has_size(source, path)
@@ -197,7 +189,5 @@ proof fn PathMap.sketches_spare_untouched(
     @sketch_decides_alike(after, tops, values, path.key)
     before.source_decides(path.key)
     after.source_decides(path.key)
-    prove path.key.bytes[..source.key.size] == source.key.bytes
-    prove after.ruling(path.key) == before.ruling(path.key)
   }
 }

@@ -259,7 +259,7 @@ proof fn PathMap.report_is_limited(
     // or the old one used to.
     was.decider_is_right(outline, candidates, outline.paths.size + 1, before, at)
     was.follows_nearest(outline, path)
-    was.decides_by_size(top, path)
+    was.decides_by_size(top, path)  // As above, the decider is known by its key's size.
   }
 }
 

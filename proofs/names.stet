@@ -125,10 +125,7 @@ proof fn printed_has_names(names: [[u8]]) {
 proof fn keys_join(above: [[u8]], rest: [[u8]]) {
   claim key_of(above + rest) == key_of(above) + key_of(rest)[1..]
 
-  if rest.size > 0 {
-    prove (above + rest)[..above.size + rest.size - 1] == above + rest[..rest.size - 1]
-    keys_join(above, rest[..rest.size - 1])
-  }
+  if rest.size > 0 { keys_join(above, rest[..rest.size - 1]) }
 }
 
 // Swapping the start of a key for another key swaps those names, and keeps the rest.
@@ -144,18 +141,9 @@ proof fn moved_has_names(key: [u8], source: [u8], destination: [u8]) {
   prove key == source + key[source.size..]
   names_after_key(source, key[source.size..])
   names_after_key(destination, key[source.size..])
-  prove key == key_of(names_in(key, '/')) and are_valid(names_in(key, '/'))
-  prove source == key_of(names_in(source, '/'))
-  prove destination == key_of(names_in(destination, '/')) and are_valid(names_in(destination, '/'))
   keys_join(names_in(source, '/'), rest)
   keys_join(names_in(destination, '/'), rest)
   prove key[source.size..] == key_of(rest)[1..]
-  prove every at in 0..rest.size {
-    rest[at] == names_in(key, '/')[names_in(source, '/').size + at]
-  }
-
-  prove are_valid(rest)
-  key_has_names(names_in(destination, '/') + rest)
 }
 
 internal proof fn moving_goes_by_names(
@@ -172,5 +160,4 @@ internal proof fn moving_goes_by_names(
   moved_has_names(path.key, source.key, destination.key)
   expected = destination.key.bytes + path.key.bytes[source.key.size..]
   prove names_in(expected, '/') == moved.name_list()
-  prove expected == key_of(names_in(expected, '/')) and moved.key.bytes == key_of(moved.name_list())
 }

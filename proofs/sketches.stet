@@ -76,7 +76,6 @@ proof fn PathMap.decider_is_enough(self, drawn: PathMap<Size>, values: [read V?]
   if not key.is_empty() {
     above = key[..key.size - 1]
     @decider_is_enough(drawn, values, above)
-    prove above[..@source_size(above)] == key[..@source_size(above)] and key[..key.size] == key
   }
 }
 
@@ -112,22 +111,12 @@ proof fn PathMap.scope_gives_sketch(
 
   claim @is_sketched_by(drawn, tops, values) and has_numbers_below(drawn, values.size)
 
-  prove every key: List<u8> {
-    if has_key(scope, key) {
-      stands_for(drawn.stored(key), @stored(key), values)
-    } else {
-      drawn.stored(key) is none
-    }
-  }
-
-  prove @has_part(drawn, values)
   prove every top in tops {
     @is_decided_like(drawn, values, top.key.bytes[..top.key.size - 1])
   } by {
     above = top.key.bytes[..top.key.size - 1]
     @source_decides(above)
     @decider_is_enough(drawn, values, above)
-    prove above[..@source_size(above)] == top.key.bytes[..@source_size(above)]
   }
 }
 
@@ -144,11 +133,6 @@ proof fn PathMap.sketch_decides_alike(
   if not key.is_empty() {
     above = key[..key.size - 1]
     @sketch_decides_alike(drawn, tops, values, above)
-    prove every top in tops {
-      if top.key.bytes.is_prefix_of(key) {
-        top.key.bytes.is_prefix_of(above) or top.key.bytes == key
-      }
-    }
   }
 }
 
@@ -176,15 +160,6 @@ spec fn are_mirrored<V>(
   }
 }
 
-proof fn Step.origin_stays_within(self, tops: [TreePath], key: [u8]) {
-  require @stays_within(tops)
-  claim if is_within(tops, key) {
-    if @origin(key) is some(origin) { is_within(tops, origin) }
-  } else {
-    @origin(key) is some(origin) and origin == key
-  }
-}
-
 // Within the tops, each step does to the sketch what it does to the map.
 proof fn PathMap.sketch_follows_steps(
   self,
@@ -202,8 +177,6 @@ proof fn PathMap.sketch_follows_steps(
 
   if steps.size > 0 {
     last = steps.size - 1
-    steps[last].origin_stays_within(tops, key)
-    prove identical(numbered[last].origin(key), steps[last].origin(key))
     if steps[last].origin(key) is some(origin) {
       @sketch_follows_steps(drawn, tops, values, steps[..last], numbered[..last], origin)
     }
@@ -223,7 +196,6 @@ proof fn PathMap.sketch_refuses_alike(
     drawn.reason_to_refuse(numbered, at) == @reason_to_refuse(steps, at)
   } by {
     if steps[at] is :move(source, destination) and source != destination {
-      prove are_mirrored(steps[..at], numbered[..at], tops, values)
       prove every key: List<u8> {
         if destination.key.bytes.is_prefix_of(key) {
           (drawn.setting_after(numbered[..at], key) is none)
@@ -256,10 +228,6 @@ proof fn PathMap.batch_stays_within(
     key.size <= 1 << 48
   require not is_within(tops, key)
   claim identical(@ruling(key), was.ruling(key)) and @source_size(key) == was.source_size(key)
-
-  prove every step in steps { step.origin(key) is some(origin) and origin == key } by {
-    step.origin_stays_within(tops, key)
-  }
 
   was.untouched_is_kept(steps, key)
   if not key.is_empty() { @batch_stays_within(was, steps, tops, key[..key.size - 1]) }
@@ -294,11 +262,6 @@ proof fn PathMap.sketch_is_kept(
   require @is_result_of(was, steps), after.is_result_of(before, numbered)
   claim @is_sketched_by(after, tops, values) and @is_same_outside(was, before, after, tops)
 
-  prove every step in steps { step.stays_within(tops) }
-  prove every at in 0..numbered.size { numbered[at].stays_within(tops) } by {
-    prove steps[at].stays_within(tops)
-  }
-
   prove every key: List<u8> {
     if is_within(tops, key) { stands_for(after.stored(key), @stored(key), values) }
   } by {
@@ -325,21 +288,4 @@ proof fn PathMap.sketch_is_kept(
       after.batch_stays_within(before, numbered, tops, outside)
     }
   }
-}
-
-proof fn numbering_mirrors<V>(
-  steps: [Step<V>],
-  numbered: [Step<Size>],
-  tops: [TreePath],
-  values: [read V?],
-  first: Size,
-) {
-  require numbered.size == steps.size, first + steps.size <= values.size <= 1 << 48
-  require every at in 0..steps.size {
-    steps[at].stays_within(tops)
-      and numbered[at] == steps[at].numbered(first + at)
-      and identical(values[first + at], steps[at].given())
-  }
-
-  claim are_mirrored(steps, numbered, tops, values)
 }

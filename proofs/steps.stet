@@ -12,27 +12,6 @@ spec fn PathMap.is_step_from(self, was: PathMap<V>, step: Step<V>) -> Bool {
   }
 }
 
-proof fn PathMap.step_extends_result(
-  self,
-  last: PathMap<V>,
-  first: PathMap<V>,
-  steps: [Step<V>],
-  at: Int,
-) {
-  require 0 <= at < steps.size, last.is_result_of(first, steps[..at])
-  require @is_step_from(last, steps[at])
-  claim @is_result_of(first, steps[..at + 1])
-
-  prove steps[..at + 1][..at].size == at and identical(steps[..at + 1][..at], steps[..at])
-  prove every key: List<u8> {
-    identical(@stored(key), first.setting_after(steps[..at + 1], key))
-  } by {
-    if steps[at].origin(key) is some(origin) {
-      prove identical(last.stored(origin), first.setting_after(steps[..at], origin))
-    }
-  }
-}
-
 spec fn PathMap.is_occupied(self, source: TreePath, destination: TreePath) -> Bool {
   any key: List<u8> {
     destination.key.bytes.is_prefix_of(key)
@@ -56,17 +35,7 @@ proof fn PathMap.prefix_finds_occupants(
 
   claim @is_occupied(source, destination) == are_moving.has(false)
 
-  @settings.is_ascending_when_valid()
   prefix_selects(@settings.entries(), destination.key)
-  prove every entry in selected {
-    destination.key.bytes.is_prefix_of(entry.key) and @stored(entry.key) is not none
-  }
-
-  prove every key: List<u8> {
-    if destination.key.bytes.is_prefix_of(key) and @stored(key) is not none {
-      any entry in selected { entry.key.bytes == key }
-    }
-  }
 }
 
 // After some of the differences, a path has the other's setting if it's been named, or else its
