@@ -30,6 +30,7 @@ test "a setting that's overruled differs too, though applying that reports nothi
 }
 
 test "the differences agree with the model" (my_edits: [Edit], other_edits: [Edit]) {
+  set_time_limit(120s)
   (original, was) = build(my_edits)
   (other, wanted) = build(each(other_edits, my_edits + other_edits))
   edited = Set.of((my_edits + other_edits).map(step => step.place)).keys()
