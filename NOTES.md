@@ -1,11 +1,11 @@
 # Notes
 
 ## Open questions
-- **Is a setting that's been moved still the same setting?** Yes. It only matters for a value that
-  doesn't equal itself. If a NaN is moved from /a/b to /a, or away and back, /a/b isn't reported.
-  If a step sets it again, that's another setting, and it's reported as it is by a single edit.
-- **Do two maps differ where both have a NaN?** Yes, since equality says which values are the same.
-  So the differences list that path every time, even just after they've been applied.
+- **May tidying remove a pin that repeats the value above it, if it overrules a spared setting?**
+  Only if no value would change. With 1 on /, a pin of 1 on /a and 2 on /a/b, sparing /a/b keeps the
+  pin, since /a/b would otherwise go from 1 to 2. The ticket has the settings above a spared path
+  tidied "as usual", which would remove it, but rule 5 comes first. Where several pins are above the
+  spared setting, it's the shallowest that stays, and the others go because they're overruled.
 
 ## Rules that must always hold
 1. If there's a pin on my path or above it, I get the shallowest one's value, whatever else is set.
@@ -14,7 +14,7 @@
 3. Setting, blocking, pinning or clearing a path changes its setting, and no other setting.
 4. An edit's report covers every path whose value changed, and no path whose value didn't.
 5. Tidying changes no path's value, even for a path that I never mentioned.
-6. After tidying, every setting that's left makes a difference.
+6. After tidying, every setting that's left makes a difference, unless I spared it in that call.
 7. One path is beneath another only if it starts with all of that one's whole names.
 8. A report is empty exactly when no path's value changed.
 9. `entries` lists each of my settings once, so that I can save a map and load it again.
@@ -26,6 +26,8 @@
     nothing.
 14. A move never loses or overwrites a setting.
 15. After I apply the differences, my map has the same settings as the other one.
+16. Tidying never removes or alters a setting on or beneath a path that I spared.
+17. Tidying returns exactly the settings that it removed, so putting them back undoes it.
 
 ## Other rules
 - A barrier doesn't stop a pin from above.
@@ -33,3 +35,5 @@
   path a lookup names.
 - A report is plain data, which a caller can build and compare.
 - A refusal counts a step's position from 0, so that it's an index into the batch.
+- A setting that's been moved is still the same setting. So if a NaN is moved from /a/b to /a, or
+  away and back, /a/b isn't reported. If a step sets it again, that's another setting.
