@@ -96,6 +96,22 @@ spec fn is_merged(
     }
 }
 
+// Whether each listed path is on or beneath one of the tops, which may be in any order.
+internal fn Outline.within(self, tops: [TreePath]) -> List<Bool> {
+  sorted = tops.sorted()
+  var found = List<Bool>(), next = 0
+  for path in @paths {
+    // A top that sorts before this path and doesn't contain it can't contain a later one.
+    while next < sorted.size and sorted[next] < path and not sorted[next].contains(path) {
+      next += 1
+    }
+
+    found.push(next < sorted.size and sorted[next].contains(path))
+  }
+
+  found
+}
+
 // The position of the nearest listed path that contains this one.
 internal spec fn Outline.nearest(self, path: TreePath) -> Int? {
   @nearest_before(@paths.size, path)
@@ -179,4 +195,11 @@ test "a union has each path once, in order" {
   other = Outline.new(["/", "/a/b", "/c", "/e"])
   expect one.union(other).paths == ["/", "/a", "/a/b", "/c", "/c/d", "/e"]
   expect other.union(one).paths == one.union(other).paths
+}
+
+test "the tops may repeat, be beneath one another or be unlisted" {
+  outline = Outline.new(["/", "/a-", "/a", "/a/b", "/a/c", "/ab", "/d/e"])
+  expect outline.within(["/x", "/d", "/a/b", "/a", "/ab/c", "/a"])
+    == [false, false, true, true, true, false, true]
+  expect not outline.within([]).has(true) and not outline.within(["/a", "/"]).has(false)
 }
