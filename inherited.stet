@@ -307,23 +307,35 @@ pub spec fn PathMap.is_limited_to(
 // Removes the settings that make no difference to any path's value now, and returns them in the
 // order of `entries`. That includes those that a pin overrules, and a pin that repeats the value
 // from above it, though either could have mattered to a later edit.
-pub fn PathMap.tidy(edit self) -> ignorable List<Entry<V>> {
+//
+// The settings on or beneath a path in `sparing` stay as they are. So does a pin above one of them,
+// if that setting would give its path another value once the pin was gone.
+pub fn PathMap.tidy(edit self, sparing: [TreePath] = []) -> ignorable List<Entry<V>> {
   // No path's value changes.
   claim every path: TreePath { is_same(@get(path), (old self).get(path)) }
 
-  // Each setting that's left gives its path a value that it wouldn't inherit.
+  // A spared setting stays as it is.
   claim every path: TreePath {
-    if @setting_at(path) is not none {
+    if is_spared(path, sparing) { identical(@setting_at(path), (old self).setting_at(path)) }
+  }
+
+  // Each other one that's left gives its path a value that it wouldn't inherit, or is a pin that
+  // keeps a spared setting from changing a value.
+  claim every path: TreePath {
+    if @setting_at(path) is not none and not is_spared(path, sparing) {
       match path.parent() {
         some(parent) => @get(path) != @get(parent)
+          or any below: TreePath { is_spared(below, sparing) and @holds_back(path, below) }
         none => @get(path) is not none
       }
     }
   }
 
-  // None that's left is overruled.
+  // None of those is overruled, or was before.
   claim every path: TreePath {
-    if @setting_at(path) is not none { @decides(path, path) }
+    if @setting_at(path) is not none and not is_spared(path, sparing) {
+      @decides(path, path) and (old self).decides(path, path)
+    }
   }
 
   // A setting is either left as it was, or removed and returned.
@@ -340,7 +352,7 @@ pub fn PathMap.tidy(edit self) -> ignorable List<Entry<V>> {
   claim paths.is_in_tree_order(result.map(entry => entry.path))
 
   outline = @outline(TreePath.root())
-  needless = @find_needless(outline)
+  removable = @find_removable(outline, sparing)
   var removed = List<Entry<V>>()
   for at, path in outline.paths {
     invariant @settings.is_valid()
@@ -367,13 +379,54 @@ pub fn PathMap.tidy(edit self) -> ignorable List<Entry<V>> {
       every later in at..outline.paths.size { entry.path < outline.paths[later] }
     }
 
-    if not needless[at] { continue }
+    if not removable[at] { continue }
     if @settings.remove(path.key) is some(setting) { removed.push(Entry { path, setting }) }
   }
 
   proof @tidying_is_right(old self)
   proof outlines.sorting_gives_tree_order(removed.map(entry => entry.path))
   removed
+}
+
+pub spec fn is_spared(path: TreePath, sparing: [TreePath]) -> Bool {
+  any top in sparing { top.contains(path) }
+}
+
+// The pin is the only one above the setting that's below it, which gives a different value.
+pub spec fn PathMap.holds_back(self, pin: TreePath, below: TreePath) -> Bool {
+  @setting_at(pin) is some(:pin(value))
+    and @setting_at(below) is some(setting)
+    and setting.given() != some(value)
+    and every above: TreePath {
+      (above.contains(below) and above != below and @setting_at(above) is some(:pin(_)))
+        == (above == pin)
+    }
+}
+
+// Whether tidying should leave each path in an outline of the whole map without a setting.
+fn PathMap.find_removable(self, outline: Outline, sparing: [TreePath]) -> List<Bool> {
+  proved require @is_outlined_by(outline) and outline.paths[0] == TreePath.root()
+
+  var removable = @find_needless(outline)
+  if sparing.is_empty() { return removable }
+
+  spared = outline.within(sparing)
+  candidates = @candidates(outline)
+  found = deciders(outline, candidates, top: 0)
+  var pinned = List<Bool>()  // Whether there's a spared pin on each path or above it.
+  for at, parent in outline.parents {
+    is_shielded = parent is some(above) and pinned[above]
+    pinned.push(is_shielded or spared[at] and candidates[at] is some(:pin(_)))
+    if not spared[at] { continue }
+    removable[at] = false
+
+    // If a pin overrules this setting, removing the pin mustn't bring back a different value.
+    decider = found[at]
+    if is_shielded or decider >= at or not removable[decider] { continue }
+    if candidates[at]?.given() != candidates[decider]?.given() { removable[decider] = false }
+  }
+
+  removable
 }
 
 // Whether each path in an outline of the whole map could do without a setting.

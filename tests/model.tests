@@ -73,6 +73,22 @@ pub fn Model.value(self, names: [Text]) -> Color? {
   }
 }
 
+pub fn is_spared(names: [Text], sparing: [Place]) -> Bool {
+  sparing.any(place => names.starts_with(names_of(place)))
+}
+
+// Clears each setting that isn't spared, if that changes no value. The deepest go first, so that
+// it's an overruled setting that goes, and not the pin above it.
+pub fn Model.tidy(edit self, sparing: [Place]) {
+  edited = @actions.keys()
+  for names in edited.sorted_by(names => -names.size) {
+    if is_spared(names, sparing) { continue }
+    var without = copy self
+    without.actions[names] = :clear
+    if edited.all(other => without.value(other) == @value(other)) { @actions[names] = :clear }
+  }
+}
+
 // The paths that are worth looking at: each one that's edited, all those above it, and a child of
 // each of those that's never mentioned.
 pub fn probes(edits: [Edit]) -> List<List<Text>> { probes_around(edits.map(step => step.names())) }

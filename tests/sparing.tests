@@ -1,0 +1,114 @@
+import inherited { Entry, PathMap, Subtree, TreePath }
+
+import ./helpers { build, entries_of, path_of }
+import ./model { Edit, Place, actions, is_spared, names_of, probes }
+
+fn paths_of<V>(entries: [Entry<V>]) -> List<Text> { entries.map(entry => "{entry.path}") }
+
+fn five_ones() -> PathMap<Int> {
+  var map = PathMap<Int>.new()
+  places: List<TreePath> = ["/", "/a", "/a/b", "/a/b/c", "/a/d"]
+  for path in places { map.set(path, 1) }
+  map
+}
+
+test "a spared setting carries on when the root changes" {
+  var levels = PathMap<Text>.new()
+  levels.apply([:set("/", "info"), :set("/audit", "info"), :set("/web", "info")])
+  expect levels.tidy(sparing: ["/audit"]) == [Entry { path: "/web", setting: :value("info") }]
+  expect levels.set("/", "error").subtrees
+    == [Subtree { root: "/", exceptions: ["/audit"], before: "info", after: "error" }]
+}
+
+test "sparing goes by whole names, and isn't remembered" {
+  var views = PathMap<Text>.new()
+  views.apply([:set("/", "list"), :set("/docs", "grid"), :set("/docs/a", "grid")])
+  views.apply([:block("/docs/b"), :block("/docs/b/c"), :set("/docs-old", "list")])
+  expect paths_of(views.tidy(sparing: ["/docs"])) == ["/docs-old"]
+  expect paths_of(views.tidy()) == ["/docs/a", "/docs/b/c"]
+}
+
+test "a spared setting that's overruled applies again when the pin is cleared" {
+  var levels = PathMap<Text>.new()
+  levels.apply([:set("/", "warn"), :pin("/app", "error")])
+  levels.apply([:set("/app/db", "debug"), :set("/app/web", "info")])
+  expect paths_of(levels.tidy(sparing: ["/app/db"])) == ["/app/web"]
+  levels.clear("/app")
+  expect levels.get("/app/db") == "debug" and levels.get("/app/web") == "warn"
+}
+
+test "the list may be unsorted, with repeats, nested paths and paths that have no settings" {
+  var map = five_ones()
+  sparing: List<TreePath> = ["/x", "/a/b/c", "/a/b", "/a/d/e", "/a/b"]
+  removed = map.tidy(sparing)
+  expect paths_of(removed) == ["/a", "/a/d"]
+  expect map.tidy(sparing).is_empty()
+  for entry in removed { map.put(entry.path, entry.setting) }
+  expect map.entries() == five_ones().entries()
+}
+
+test "sparing the root removes nothing, and an empty list spares nothing" {
+  var map = five_ones()
+  expect map.tidy(sparing: ["/"]).is_empty()
+  expect paths_of(map.tidy(sparing: [])) == ["/a", "/a/b", "/a/b/c", "/a/d"]
+}
+
+test "a pin that repeats the value above it stays if a spared setting would change a value" {
+  var map = PathMap<Int>.new()
+  map.apply([:set("/", 1), :pin("/a", 1), :set("/a/c", 3)])
+  map.put("/a/b/c", each(:value(2), :barrier, :pin(2)))
+  expect paths_of(map.tidy(sparing: ["/a/b"])) == ["/a/c"]
+  expect map.get("/a/b/c") == 1
+}
+
+test "that pin goes if the spared settings would give the same values without it" {
+  var map = PathMap<Int>.new()
+  map.apply([:set("/", 1), :pin("/a", 1), :set("/a/b", 1), :pin("/a/c", 1), :set("/a/c/d", 2)])
+  expect paths_of(map.tidy(sparing: ["/a/b", "/a/c", "/a/e"])) == ["/a"]
+  expect map.get("/a/c/d") == 1
+}
+
+test "of two pins above a spared setting, the shallowest stays" {
+  var map = PathMap<Int>.new()
+  map.apply([:set("/", 1), :pin("/a", 1), :pin("/a/b", each(1, 2)), :set("/a/b/c", 2)])
+  expect paths_of(map.tidy(sparing: ["/a/b/c"])) == ["/a/b"]
+  expect map.lookup("/a/b/c") == Entry { path: "/a", setting: :pin(1) }
+}
+
+test "sparing agrees with the model" (edits: [Edit], sparing: [Place]) {
+  check_sparing(edits, sparing)
+}
+
+// It takes a chain of four to have a value, a pin that repeats it, another pin and a spared
+// setting.
+test "sparing any part of a chain of four paths agrees with the model" {
+  chain: List<Place> = [[], [:short], [:short, :short], [:short, :short, :short]]
+  var worlds: List<List<Edit>> = [[]]
+  for place in chain {
+    worlds = worlds.flat_map(edits => actions.map(action => edits + [Edit { place, action }]))
+  }
+
+  spared = chain[each(0..4)]
+  for edits in worlds { check_sparing(edits, [spared]) }
+}
+
+fn check_sparing(edits: [Edit], sparing: [Place]) {
+  (original, plain) = build(edits)
+  var map = copy original, tidied = copy plain
+  spared = sparing.map(place => path_of(names_of(place)))
+  removed = map.tidy(sparing: spared)
+  tidied.tidy(sparing)
+  expect map.entries() == entries_of(tidied)
+
+  for names in probes(edits) {
+    path = path_of(names)
+    expect map.get(path) == plain.value(names)
+    if is_spared(names, sparing) { expect map.setting_at(path) == original.setting_at(path) }
+  }
+
+  expect removed == original.entries().filter(entry => map.setting_at(entry.path) is none)
+  expect map.tidy(sparing: spared).is_empty()
+
+  for entry in removed { map.put(entry.path, entry.setting) }
+  expect map.entries() == original.entries()
+}
