@@ -26,6 +26,8 @@ fn exercise(paths: [TreePath]) {
   })
 
   timed("  subtrees changed by a pin", () => map.pin("/", 0).subtrees.size)
+  var spared = copy map
+  timed("  settings tidied away, sparing half", () => spared.tidy(paths[paths.size / 2..]).size)
   timed("  settings tidied away", () => map.tidy().size)
 }
 

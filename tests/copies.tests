@@ -43,6 +43,14 @@ test "an edit copies only the values in its report, and tidying copies none" (ed
   expect sim.bytes_allocated(() => { map.tidy() }) / value_size == 0
 }
 
+test "tidying with a list of paths to spare copies no value" {
+  var map = PathMap<Text>.new()
+  map.apply([:set("/", large_value(:red)), :pin("/a", large_value(:red))])
+  map.apply([:set("/a/b", large_value(:blue)), :set("/a/c", large_value(:blue))])
+  allocated = sim.bytes_allocated(() => { expect map.tidy(sparing: ["/a/b"]).size == 1 })
+  expect allocated / value_size == 0
+}
+
 fn large_step(change: Change) -> Step<Text> {
   match change {
     :plain(step) => {

@@ -30,6 +30,13 @@ test "tidying tells a value of none from a barrier" {
   expect limits.get("/a") is none and limits.get("/a/b/c") is some(none)
 }
 
+test "a pin of none stays above a spared barrier, which would leave no value" {
+  var limits = PathMap<Int?>.new()
+  limits.apply([:set("/", none), :pin("/a", none), :block("/a/b")])
+  expect limits.tidy(sparing: ["/a/b"]).is_empty()
+  expect limits.get("/a/b") is some(none)
+}
+
 test "a NaN that an edit doesn't touch isn't reported" {
   var map = PathMap<F64>.new()
   map.set("/a", 0.0 / 0.0)
