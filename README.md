@@ -45,6 +45,7 @@ A path has at most one setting, which is `:value(v)`, `:barrier` or `:pin(v)`. A
 | `setting_at(path)` | Returns the path's own setting, even if it's overruled. |
 | `entries()` | Lists all the settings, each followed by those beneath it. |
 | `tidy()` | Removes the settings that make no difference, and returns them. |
+| `tidy(sparing: paths)` | The same, but leaves the settings on or beneath those paths. See Sparing subtrees below. |
 | `apply(steps)` | Makes many changes at once, with one report. See Batches below. |
 | `preview(steps)` | Returns the report or the refusal that `apply` would, and changes nothing. |
 | `differences(other)` | Lists the steps that would give this map the other's settings. |
@@ -52,6 +53,27 @@ A path has at most one setting, which is `:value(v)`, `:barrier` or `:pin(v)`. A
 Each of the first five returns a `Report`. Its `subtrees` each have a `root`, the `exceptions` that are cut out of it, and the value that all its paths had `before` and have `after`. One subtree may be inside another's exception. `report.covers(path)` says whether a path changed.
 
 Tidying goes by the values that paths have now. So it removes what a pin overrules, and a pin that repeats the value above it, though either could have mattered to a later edit.
+
+### Sparing subtrees
+Some settings make no difference today, and are there on purpose. Give `tidy` a list of paths, and each setting on one of them or beneath it stays as it is.
+
+```stet
+import local/inherited { PathMap }
+
+test "auditing carries on whatever becomes of the root" {
+  var levels = PathMap<Text>.new()
+  levels.apply([:set("/", "info"), :set("/audit", "info"), :set("/web", "info")])
+
+  expect levels.tidy(sparing: ["/audit"]).map(removed => "{removed.path}") == ["/web"]
+
+  levels.set("/", "error")
+  expect levels.get("/audit") == "info" and levels.get("/web") == "error"
+}
+```
+
+The list may be in any order, and may have repeats, paths beneath one another and paths with no settings. It's for that one call, so pass it each time.
+
+The rest of the map is tidied as usual, including the settings above a spared path. But tidying never changes a value, so a pin that repeats the value above it stays if a spared setting would otherwise take over with a different one. With 1 on "/", a pin of 1 on "/a" and 2 on "/a/b", sparing "/a/b" keeps the pin too.
 
 ## Batches
 `apply` takes a list of `Step`s in order, and each sees what the earlier ones left. Its report compares the values before the first step with those after the last, so it leaves out a path that changes and changes back.
@@ -132,6 +154,8 @@ Extra separators are ignored, so "a/b" and "/a//b/" are the same path, and "" is
 
 ## Speed
 A lookup searches a sorted map at most once for each level of the path, and skips the levels where no setting ends or branches off. So its time grows with the size of the path plus the sizes of the settings' paths that it meets, and not with the square of its depth. An edit also visits each setting beneath its path, and tidying visits them all. With a million settings four levels deep, bench/main.stet measured about 2 µs for a lookup, 3 µs for an edit of a leaf, and under a second to edit the root or to tidy. A lookup took about 2 ms with one setting a million levels deep, and also in a chain of 2,000 nested settings.
+
+A list of paths to spare is sorted once, and then read alongside the settings. test/large_sparing.stet measured 0.2 s to tidy 200,000 settings with 100,000 paths spared.
 
 A batch or a preview only visits the settings on or beneath the paths that it names, and looks up what those paths inherit. Its sets, blocks, pins and clears share one visit, however many there are, and each move or removal also visits the settings that it takes. With 200,000 settings, test/large_batches.stet measured 0.3 s for a batch that sets the root 20,000 times, and 0.1 s to preview and apply 2,000 batches of ten edits. `differences` visits all of both maps.
 
