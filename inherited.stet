@@ -366,12 +366,12 @@ pub fn PathMap.tidy(edit self, sparing: [TreePath] = []) -> ignorable List<Entry
     }
 
     invariant every entry in removed {
-      (old self).is_needless(entry.path.key)
+      (old self).is_removable(entry.path.key, sparing)
         and identical((old self).stored(entry.path.key), some(entry.setting))
     }
 
     invariant every done in outline.paths[..at] {
-      if (old self).is_needless(done.key) { @settings.value_of(done.key) is none }
+      if (old self).is_removable(done.key, sparing) { @settings.value_of(done.key) is none }
     }
 
     invariant outlines.is_ascending(removed.map(entry => entry.path))
@@ -383,7 +383,7 @@ pub fn PathMap.tidy(edit self, sparing: [TreePath] = []) -> ignorable List<Entry
     if @settings.remove(path.key) is some(setting) { removed.push(Entry { path, setting }) }
   }
 
-  proof @tidying_is_right(old self)
+  proof @tidying_is_right(old self, sparing)
   proof outlines.sorting_gives_tree_order(removed.map(entry => entry.path))
   removed
 }
@@ -406,6 +406,8 @@ pub spec fn PathMap.holds_back(self, pin: TreePath, below: TreePath) -> Bool {
 // Whether tidying should leave each path in an outline of the whole map without a setting.
 fn PathMap.find_removable(self, outline: Outline, sparing: [TreePath]) -> List<Bool> {
   proved require @is_outlined_by(outline) and outline.paths[0] == TreePath.root()
+  claim result.size == outline.paths.size
+  claim every at in 0..result.size { result[at] == @is_removable(outline.paths[at].key, sparing) }
 
   var removable = @find_needless(outline)
   if sparing.is_empty() { return removable }
@@ -415,6 +417,17 @@ fn PathMap.find_removable(self, outline: Outline, sparing: [TreePath]) -> List<B
   found = deciders(outline, candidates, top: 0)
   var pinned = List<Bool>()  // Whether there's a spared pin on each path or above it.
   for at, parent in outline.parents {
+    invariant pinned.size == at and every done in 0..at {
+      pinned[done] == @has_spared_pin(outline.paths[done].key, sparing)
+    }
+
+    invariant @is_removable_so_far(outline, sparing, removable, at)
+
+    proof {
+      @spared_pin_follows_parent(outline, sparing, at)
+      @decider_is_overruling_pin(outline, candidates, found, at)
+    }
+
     is_shielded = parent is some(above) and pinned[above]
     pinned.push(is_shielded or spared[at] and candidates[at] is some(:pin(_)))
     if not spared[at] { continue }

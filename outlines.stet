@@ -98,11 +98,40 @@ spec fn is_merged(
 
 // Whether each listed path is on or beneath one of the tops, which may be in any order.
 internal fn Outline.within(self, tops: [TreePath]) -> List<Bool> {
+  claim result.size == @paths.size
+  claim every at in 0..result.size {
+    result[at] == any top in tops { top.contains(@paths[at]) }
+  }
+
+  claim terminates
+
   sorted = tops.sorted()
+  prove every later in 0..sorted.size {
+    every at in 0..later { not sorted[later].key < sorted[at].key }
+  }
+
   var found = List<Bool>(), next = 0
-  for path in @paths {
+  for at, path in @paths {
+    invariant found.size == at and 0 <= next <= sorted.size
+    invariant every done in 0..at {
+      found[done] == any top in sorted { top.contains(@paths[done]) }
+    }
+
+    invariant every passed in 0..next {
+      every later in at..@paths.size { not sorted[passed].contains(@paths[later]) }
+    }
+
     // A top that sorts before this path and doesn't contain it can't contain a later one.
     while next < sorted.size and sorted[next] < path and not sorted[next].contains(path) {
+      invariant 0 <= next <= sorted.size
+      invariant every passed in 0..next {
+        every later in at..@paths.size { not sorted[passed].contains(@paths[later]) }
+      }
+
+      prove every later in at..@paths.size { not sorted[next].contains(@paths[later]) } by {
+        prefix_is_shared(sorted[next].key, path.key, @paths[later].key)
+      }
+
       next += 1
     }
 

@@ -31,10 +31,10 @@ fn save_and_load<V: Equal + Copy + Owned>(map: PathMap<V>) -> PathMap<V> {
 }
 
 // Putting back what `tidy` returned undoes it.
-fn tidy_and_undo<V: Equal + Copy + Owned>(edit map: PathMap<V>) {
+fn tidy_and_undo<V: Equal + Copy + Owned>(edit map: PathMap<V>, sparing: [TreePath]) {
   claim every path: TreePath { identical(map.setting_at(path), (old map).setting_at(path)) }
 
-  removed = map.tidy()
+  removed = map.tidy(sparing)
   for at, entry in removed {
     invariant every path: TreePath {
       identical(map.setting_at(path), (old map).setting_at(path))
@@ -103,7 +103,7 @@ fn use_every_method<V: Equal + Copy + Owned>(take start: PathMap<V>, path: TreeP
   var map = start
   _ = (map.get(path), map.lookup(path), map.setting_at(path), map.entries())
   _ = save_and_load(map)
-  tidy_and_undo(edit map)
+  tidy_and_undo(edit map, [path])
 
   report = map.set(path, value)
   _ = (report.covers(path), report.is_empty())
@@ -137,20 +137,20 @@ pub fn use_every_path_method(text: Str, separator: Ascii, other: TreePath) {
 }
 
 // `==` is exact for these, so tidying leaves each path with the very value that it had.
-pub fn tidy_exactly(edit texts: PathMap<Text>, edit limits: PathMap<Int?>) {
+pub fn tidy_exactly(edit texts: PathMap<Text>, edit limits: PathMap<Int?>, sparing: [TreePath]) {
   claim every path: TreePath { identical(texts.get(path), (old texts).get(path)) }
   claim every path: TreePath { identical(limits.get(path), (old limits).get(path)) }
 
-  texts.tidy()
-  limits.tidy()
+  texts.tidy(sparing)
+  limits.tidy(sparing)
 }
 
 // The sign of a zero is all that tidying can change about a float.
-pub fn tidy_floats(edit map: PathMap<F64>) {
+pub fn tidy_floats(edit map: PathMap<F64>, sparing: [TreePath]) {
   claim every path: TreePath {
     identical(map.get(path), (old map).get(path))
       or map.get(path) == 0.0 and (old map).get(path) == 0.0
   }
 
-  map.tidy()
+  map.tidy(sparing)
 }

@@ -9,9 +9,92 @@ spec fn PathMap.is_needless(self, key: [u8]) -> Bool {
     or @value_of(key) == @value_of(key[..key.size - 1])
 }
 
-spec fn PathMap.is_tidied_from(self, was: PathMap<V>) -> Bool {
+// There's a spared pin on the key or above it.
+spec fn PathMap.has_spared_pin(self, key: [u8], sparing: [TreePath]) -> Bool {
+  any size in 0..=key.size {
+    is_within(sparing, key[..size]) and @stored(key[..size]) is some(:pin(_))
+  }
+}
+
+// The key has a spared setting, which would change its value if only spared pins were left.
+spec fn PathMap.would_resurface(self, key: [u8], sparing: [TreePath]) -> Bool {
+  @stored(key) is some(setting)
+    and is_within(sparing, key)
+    and @ruling(key[..key.size - 1]) is some(:pin(_))
+    and not @has_spared_pin(key[..key.size - 1], sparing)
+    and setting.given() != @value_of(key)
+}
+
+// The key has the pin that decides such a setting's path.
+spec fn PathMap.is_relied_on(self, key: [u8], below: [u8], sparing: [TreePath]) -> Bool {
+  @would_resurface(below, sparing) and key == below[..@source_size(below)]
+}
+
+spec fn PathMap.is_removable(self, key: [u8], sparing: [TreePath]) -> Bool {
+  @is_needless(key)
+    and not is_within(sparing, key)
+    and not any below: TreePath { @is_relied_on(key, below.key, sparing) }
+}
+
+// What's known to be removable once a pass has seen the outline's paths before `end`.
+spec fn PathMap.is_removable_so_far(
+  self,
+  outline: Outline,
+  sparing: [TreePath],
+  removable: [Bool],
+  end: Int,
+) -> Bool {
+  end <= outline.paths.size == removable.size and every at in 0..removable.size {
+    key = outline.paths[at].key.bytes
+    removable[at]
+      == (@is_needless(key)
+        and not (at < end and is_within(sparing, key))
+        and not any seen in 0..end { @is_relied_on(key, outline.paths[seen].key, sparing) })
+  }
+}
+
+proof fn PathMap.spared_pin_follows_parent(self, outline: Outline, sparing: [TreePath], at: Int) {
+  require @is_listed_in(outline), outline.paths[0] == TreePath.root(), 0 <= at < outline.paths.size
+
+  spec key = outline.paths[at].key.bytes
+  claim @has_spared_pin(key[..key.size - 1], sparing)
+    == (outline.parents[at] is some(parent) and @has_spared_pin(outline.paths[parent].key, sparing))
+  claim @has_spared_pin(key, sparing)
+    == (@has_spared_pin(key[..key.size - 1], sparing)
+      or is_within(sparing, key) and @stored(key) is some(:pin(_)))
+}
+
+// A decider that's listed before its path is the one whose key the lookup names.
+proof fn PathMap.decider_is_overruling_pin(
+  self,
+  outline: Outline,
+  candidates: [read Setting<V>?],
+  found: [Size],
+  at: Int,
+) {
+  require @is_outlined_by(outline), outline.paths[0] == TreePath.root()
+  require @has_candidates(outline, candidates, 0), are_deciders(outline, candidates, 0, found)
+  require 0 <= at < found.size
+
+  spec key = outline.paths[at].key.bytes
+  claim identical(candidates[found[at]], @ruling(key))
+  claim (found[at] < at) == (@ruling(key[..key.size - 1]) is some(:pin(_)))
+  claim if @ruling(key) is not none {
+    found[at] <= at and outline.paths[found[at]].key.bytes == key[..@source_size(key)]
+  }
+
+  decreases at
+
+  @decider_is_right(outline, candidates, 0, found, at)
+  @follows_parent(outline, at)
+  if outline.parents[at] is some(parent) {
+    @decider_is_overruling_pin(outline, candidates, found, parent)
+  }
+}
+
+spec fn PathMap.is_tidied_from(self, was: PathMap<V>, sparing: [TreePath]) -> Bool {
   every key: List<u8> {
-    if was.is_needless(key) {
+    if was.is_removable(key, sparing) {
       @stored(key) is none
     } else {
       identical(@stored(key), was.stored(key))
@@ -19,13 +102,50 @@ spec fn PathMap.is_tidied_from(self, was: PathMap<V>) -> Bool {
   }
 }
 
-// A setting that's kept wasn't beneath a pin, and no pin is added, so it still decides its own key.
-proof fn PathMap.value_is_kept(self, was: PathMap<V>, key: [u8]) {
-  require @is_tidied_from(was), key.size <= 1 << 48
-  claim is_same(@value_of(key), was.value_of(key))
+proof fn PathMap.no_pin_is_added(self, was: PathMap<V>, sparing: [TreePath], key: [u8]) {
+  require @is_tidied_from(was, sparing), key.size <= 1 << 48
   claim if @ruling(key) is some(:pin(_)) { was.ruling(key) is some(:pin(_)) }
 
-  if not key.is_empty() { @value_is_kept(was, key[..key.size - 1]) }
+  if not key.is_empty() { @no_pin_is_added(was, sparing, key[..key.size - 1]) }
+}
+
+// No pin is added, so a setting that's kept still decides its own key if it did before. One that
+// only does now is spared, and gives the value that the key had, or its pin would have been kept.
+proof fn PathMap.value_is_kept(self, was: PathMap<V>, sparing: [TreePath], key: [u8]) {
+  require @is_tidied_from(was, sparing), key.size <= 1 << 48
+  claim is_same(@value_of(key), was.value_of(key))
+
+  if not key.is_empty() {
+    @value_is_kept(was, sparing, key[..key.size - 1])
+    @no_pin_is_added(was, sparing, key[..key.size - 1])
+    if @stored(key) is not none {
+      @kept_setting_decides(was, sparing, TreePath.of_key(key))
+      @spared_setting_agrees(was, sparing, TreePath.of_key(key))
+    }
+  }
+}
+
+// A spared setting that's no longer overruled gives the value that its path had.
+proof fn PathMap.spared_setting_agrees(self, was: PathMap<V>, sparing: [TreePath], path: TreePath) {
+  spec above = path.key.bytes[..path.key.size - 1]
+
+  require @is_tidied_from(was, sparing)
+
+  claim if is_spared(path, sparing)
+      and was.ruling(above) is some(:pin(_))
+      and @ruling(above) is not some(:pin(_)) {
+    @stored(path.key) is none or @value_of(path.key) == was.value_of(path.key)
+  }
+
+  @source_decides(above)
+  if was.would_resurface(path.key, sparing) {
+    pin = above[..was.source_size(above)]
+    was.source_decides(above)
+    prove was.is_relied_on(pin, path.key, sparing)
+    prove @ruling(above) is some(:pin(_))
+  } else if @ruling(above) is not some(:pin(_)) {
+    prove not was.has_spared_pin(above, sparing)
+  }
 }
 
 proof fn PathMap.inherits_from_parent(self, path: TreePath) {
@@ -37,27 +157,89 @@ proof fn PathMap.inherits_from_parent(self, path: TreePath) {
   }
 }
 
-proof fn PathMap.tidying_is_right(self, was: PathMap<V>) {
-  require @is_tidied_from(was)
+proof fn PathMap.tidying_is_right(self, was: PathMap<V>, sparing: [TreePath]) {
+  require @is_tidied_from(was, sparing)
   claim every path: TreePath { is_same(@value_of(path.key), was.value_of(path.key)) } by {
-    @value_is_kept(was, path.key)
+    @value_is_kept(was, sparing, path.key)
   }
 
   claim every path: TreePath {
-    if @stored(path.key) is not none {
+    if @stored(path.key) is not none and not is_spared(path, sparing) {
       match path.parent() {
         some(parent) => @value_of(path.key) != @value_of(parent.key)
+          or any below: TreePath { is_spared(below, sparing) and @holds_back(path, below) }
         none => @value_of(path.key) is not none
       }
     }
   } by {
-    @value_is_kept(was, path.key.bytes[..path.key.size - 1])
+    @value_is_kept(was, sparing, path.key.bytes[..path.key.size - 1])
     @inherits_from_parent(path)
+    @kept_setting_decides(was, sparing, path)
+    prove every below: TreePath {
+      if was.is_relied_on(path.key, below.key, sparing) {
+        is_spared(below, sparing) and @holds_back(path, below)
+      }
+    } by {
+      @relied_on_pin_holds_back(was, sparing, path, below)
+    }
   }
 
   claim every path: TreePath {
-    if @stored(path.key) is not none { @decides(path, path) }
+    if @stored(path.key) is not none and not is_spared(path, sparing) {
+      @decides(path, path) and was.decides(path, path)
+    }
   } by {
+    @kept_setting_decides(was, sparing, path)
     @decides_by_size(path, path)
+    was.decides_by_size(path, path)
+  }
+}
+
+// A setting that's kept and isn't spared has no pin above it, and had none before.
+proof fn PathMap.kept_setting_decides(self, was: PathMap<V>, sparing: [TreePath], path: TreePath) {
+  spec above = path.key.bytes[..path.key.size - 1]
+
+  require @is_tidied_from(was, sparing)
+
+  claim if @stored(path.key) is not none and not is_spared(path, sparing) {
+    @ruling(above) is not some(:pin(_)) and was.ruling(above) is not some(:pin(_))
+  }
+
+  @no_pin_is_added(was, sparing, above)
+  prove every below: TreePath {
+    if was.is_relied_on(path.key, below.key, sparing) { was.ruling(above) is not some(:pin(_)) }
+  } by {
+    was.source_is_not_overruled(below.key)
+  }
+}
+
+proof fn PathMap.source_is_not_overruled(self, key: [u8]) {
+  spec source = @source_size(key)
+  claim source == 0 or @ruling(key[..source - 1]) is not some(:pin(_))
+
+  if not key.is_empty() { @source_is_not_overruled(key[..key.size - 1]) }
+}
+
+proof fn PathMap.relied_on_pin_holds_back(
+  self,
+  was: PathMap<V>,
+  sparing: [TreePath],
+  pin: TreePath,
+  below: TreePath,
+) {
+  require @is_tidied_from(was, sparing), was.is_relied_on(pin.key, below.key, sparing)
+  claim @holds_back(pin, below)
+
+  was.source_decides(below.key)
+  prove was.ruling(pin.key) is some(:pin(_))
+  prove every above: TreePath {
+    if above.contains(below) and above != below and @stored(above.key) is some(:pin(_)) {
+      above == pin
+    }
+  } by {
+    @kept_setting_decides(was, sparing, above)
+    if above.contains(below) and pin.key.size < above.key.size {
+      was.pin_reaches(pin.key, above.key.bytes[..above.key.size - 1])
+    }
   }
 }
