@@ -171,7 +171,8 @@ These hold for every map and every path, including paths that were never mention
 - An edit changes the setting on its own path, and no other.
 - An edit's report covers exactly the paths whose values changed. It covers each once, with its old and new values. `is_empty` is true just when no value changed. It only covers paths that the edited setting decides, or used to.
 - A report is sorted and concise. It has no empty subtree, no needless exception, and no subtree that could be joined to the one that it's cut out of.
-- Tidying changes no path's value. Each setting that it leaves is as it was, isn't overruled, and gives its path a different value from the one above. It returns the ones that it removed, once each.
+- Tidying changes no path's value, whatever is spared, and never removes a setting on or beneath a spared path. Each setting that it leaves is as it was. It returns the ones that it removed, once each.
+- A setting that tidying leaves, and that wasn't spared, isn't overruled and wasn't before. It gives its path a different value from the one above, or is the only pin above a spared setting that gives a different value. Clearing it would change some path's value.
 - `entries` lists every setting once, and nothing else. Its list and `tidy`'s are sorted, and each setting is followed at once by those beneath it.
 - A batch leaves the settings that its steps would leave one at a time. It's refused just when a step is, with the first such step's position, paths and reason, and then the map is as it was.
 - A batch's report is exact, sorted and concise, as an edit's is, for the values before the first step and after the last. It leaves out each path that the same untouched setting decides before and after. A preview gives the same report or refusal.
@@ -191,6 +192,7 @@ No index or slice is ever out of range either, though your build still checks so
 - That a string literal stands for the path that `parse` gives, and that a bad one stops the build.
 - That deep paths are fast: a test with a setting a million levels deep would run out of time otherwise.
 - That a large value isn't copied or compared for each setting that it overrules.
+- That tidying is fast with a long list of paths to spare.
 - That batches are fast on a large map, and that a NaN that's moved away and back isn't reported.
 - The words of a refusal's message.
-- Values of other types, including Sets and a type with its own equality. The tests compare lookups, reports and tidying with a plain model, on generated edits and on all 1,296 ways to set up four paths. They do the same for generated batches and differences.
+- Values of other types, including Sets and a type with its own equality. The tests compare lookups, reports and tidying with a plain model, on generated edits and on all 1,296 ways to set up four paths. They do the same for generated batches, differences and lists of paths to spare.

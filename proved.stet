@@ -45,6 +45,23 @@ fn tidy_and_undo<V: Equal + Copy + Owned>(edit map: PathMap<V>, sparing: [TreePa
   }
 }
 
+// Sparing is no excuse to leave other settings: clearing any one of them would change some value.
+fn tidy_and_clear<V: Equal + Copy + Owned>(
+  edit map: PathMap<V>,
+  sparing: [TreePath],
+  path: TreePath,
+) -> PathMap<V> {
+  claim if map.setting_at(path) is not none and not sparing.any(top => top.contains(path)) {
+    any other: TreePath { result.get(other) != map.get(other) }
+  }
+
+  map.tidy(sparing)
+  var cleared = copy map
+  cleared.clear(path)
+  proof cleared.clearing_shows(map, path)
+  cleared
+}
+
 // The differences are never refused, and applying them gives a map the other's settings.
 fn reload<V: Equal + Copy + Owned>(edit map: PathMap<V>, other: PathMap<V>) {
   claim succeeds and every path: TreePath {
@@ -104,6 +121,7 @@ fn use_every_method<V: Equal + Copy + Owned>(take start: PathMap<V>, path: TreeP
   _ = (map.get(path), map.lookup(path), map.setting_at(path), map.entries())
   _ = save_and_load(map)
   tidy_and_undo(edit map, [path])
+  _ = tidy_and_clear(edit map, [path], TreePath.root())
 
   report = map.set(path, value)
   _ = (report.covers(path), report.is_empty())

@@ -1,4 +1,4 @@
-// Why all the needless settings can be removed at once, even though some of them are pins.
+// Why the needless settings can be removed at once, even though some are pins and some are spared.
 
 part of inherited
 
@@ -64,7 +64,7 @@ proof fn PathMap.spared_pin_follows_parent(self, outline: Outline, sparing: [Tre
       or is_within(sparing, key) and @stored(key) is some(:pin(_)))
 }
 
-// A decider that's listed before its path is the one whose key the lookup names.
+// A path's decider is listed before it just when it's a pin from above.
 proof fn PathMap.decider_is_overruling_pin(
   self,
   outline: Outline,
@@ -241,5 +241,57 @@ proof fn PathMap.relied_on_pin_holds_back(
     if above.contains(below) and pin.key.size < above.key.size {
       was.pin_reaches(pin.key, above.key.bytes[..above.key.size - 1])
     }
+  }
+}
+
+// A path that's cleared gets the value from above, and a setting that it held back takes over.
+internal proof fn PathMap.clearing_shows(self, was: PathMap<V>, path: TreePath) {
+  require @is_edit_of(was, path, none)
+  claim match path.parent() {
+    some(parent) => identical(@get(path), was.get(parent))
+    none => @get(path) is none
+  }
+
+  claim every below: TreePath {
+    if was.holds_back(path, below) { @get(below) != was.get(below) }
+  } by {
+    if was.holds_back(path, below) { @held_back_takes_over(was, path, below) }
+  }
+
+  prove @differs_only_at(was, path.key) by {
+    prove every key: List<u8> {
+      key == path.key.bytes or identical(@stored(key), was.stored(key))
+    } by {
+      if @stored(key) is not none or was.stored(key) is not none {
+        other = TreePath.of_key(key)
+        prove other == path or identical(@setting_at(other), was.setting_at(other))
+      }
+    }
+  }
+
+  @edit_stays_beneath(was, path.key, path.key.bytes[..path.key.size - 1])
+  was.inherits_from_parent(path)
+}
+
+proof fn PathMap.held_back_takes_over(self, was: PathMap<V>, pin: TreePath, below: TreePath) {
+  spec above = below.key.bytes[..below.key.size - 1]
+
+  require @differs_only_at(was, pin.key), @stored(pin.key) is none, was.holds_back(pin, below)
+
+  claim identical(@ruling(below.key), was.stored(below.key))
+  claim identical(was.ruling(below.key), was.stored(pin.key))
+
+  prove pin.contains(below) and pin != below
+  was.source_decides(above)
+  prove was.ruling(above) is some(:pin(_))
+  source = TreePath.of_key(above[..was.source_size(above)])
+  prove source.contains(below) and source != below and was.setting_at(source) is some(:pin(_))
+  prove source == pin
+
+  @source_decides(above)
+  if @ruling(above) is some(:pin(_)) {
+    other = TreePath.of_key(above[..@source_size(above)])
+    prove other.contains(below) and other != below and was.setting_at(other) is some(:pin(_))
+    prove other == pin
   }
 }
