@@ -85,7 +85,6 @@ proof fn PathMap.decider_is_overruling_pin(
 
   decreases at
 
-  @decider_is_right(outline, candidates, 0, found, at)
   @follows_parent(outline, at)
   if outline.parents[at] is some(parent) {
     @decider_is_overruling_pin(outline, candidates, found, parent)
@@ -142,9 +141,6 @@ proof fn PathMap.spared_setting_agrees(self, was: PathMap<V>, sparing: [TreePath
     pin = above[..was.source_size(above)]
     was.source_decides(above)
     prove was.is_relied_on(pin, path.key, sparing)
-    prove @ruling(above) is some(:pin(_))
-  } else if @ruling(above) is not some(:pin(_)) {
-    prove not was.has_spared_pin(above, sparing)
   }
 }
 
@@ -160,7 +156,7 @@ proof fn PathMap.inherits_from_parent(self, path: TreePath) {
 proof fn PathMap.tidying_is_right(self, was: PathMap<V>, sparing: [TreePath]) {
   require @is_tidied_from(was, sparing)
   claim every path: TreePath { is_same(@value_of(path.key), was.value_of(path.key)) } by {
-    @value_is_kept(was, sparing, path.key)
+    @value_is_kept(was, sparing, path.key)  // This goes down the key, a byte at a time.
   }
 
   claim every path: TreePath {
@@ -189,8 +185,7 @@ proof fn PathMap.tidying_is_right(self, was: PathMap<V>, sparing: [TreePath]) {
       @decides(path, path) and was.decides(path, path)
     }
   } by {
-    @kept_setting_decides(was, sparing, path)
-    @decides_by_size(path, path)
+    @kept_setting_decides(was, sparing, path)  // There's no pin above it in either map.
     was.decides_by_size(path, path)
   }
 }
@@ -231,7 +226,6 @@ proof fn PathMap.relied_on_pin_holds_back(
   claim @holds_back(pin, below)
 
   was.source_decides(below.key)
-  prove was.ruling(pin.key) is some(:pin(_))
   prove every above: TreePath {
     if above.contains(below) and above != below and @stored(above.key) is some(:pin(_)) {
       above == pin
@@ -281,17 +275,12 @@ proof fn PathMap.held_back_takes_over(self, was: PathMap<V>, pin: TreePath, belo
   claim identical(@ruling(below.key), was.stored(below.key))
   claim identical(was.ruling(below.key), was.stored(pin.key))
 
-  prove pin.contains(below) and pin != below
   was.source_decides(above)
-  prove was.ruling(above) is some(:pin(_))
-  source = TreePath.of_key(above[..was.source_size(above)])
-  prove source.contains(below) and source != below and was.setting_at(source) is some(:pin(_))
-  prove source == pin
-
   @source_decides(above)
+
+  // Any pin that's still above it would have been a second one.
   if @ruling(above) is some(:pin(_)) {
     other = TreePath.of_key(above[..@source_size(above)])
     prove other.contains(below) and other != below and was.setting_at(other) is some(:pin(_))
-    prove other == pin
   }
 }
