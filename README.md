@@ -164,29 +164,43 @@ A batch or a preview only visits the settings on or beneath the paths that it na
 An edit, a batch or a preview copies only the values in its report, `differences` copies those in its steps, and tidying copies none. `apply` takes its steps, so they're copied too if you use them afterward. But each subtree has its own `before` and `after`, even if you ignore the report, so pinning 100 KB over 10,000 different settings takes 1 GB. Make large values `Frozen`, as in `PathMap<Frozen<Text>>`, and they're shared.
 
 ## What's proved
-These hold for every map and every path, including paths that were never mentioned:
+These rules are proved for maps of Int, Text, `Int?` and F64, of any size, and for every path, including paths that were never mentioned. Maps of other types, such as a variant of your own, run the same code but are only tested.
+
+**Paths**
 - A path is its list of names, each of which is valid, and `contains` goes by whole names. `child` adds exactly one name, and fails just when it's invalid. `parent` drops exactly one.
 - `parse` gives just the names that were written, and fails just when one is invalid. A path that's printed reads back the same.
+
+**Lookups and saving**
 - A lookup finds the shallowest pin, or else the nearest value or barrier, and names its path. `get` returns that setting's value.
-- An edit changes the setting on its own path, and no other.
-- An edit's report covers exactly the paths whose values changed. It covers each once, with its old and new values. `is_empty` is true just when no value changed. It only covers paths that the edited setting decides, or used to.
-- A report is sorted and concise. It has no empty subtree, no needless exception, and no subtree that could be joined to the one that it's cut out of.
-- Tidying changes no path's value, whatever is spared, and never removes a setting on or beneath a spared path. Each setting that it leaves is as it was. It returns the ones that it removed, once each.
-- A setting that tidying leaves, and that wasn't spared, isn't overruled and wasn't before. It gives its path a different value from the one above, or is the only pin above a spared setting that gives a different value. Clearing it would change some path's value.
-- `entries` lists every setting once, and nothing else. Its list and `tidy`'s are sorted, and each setting is followed at once by those beneath it.
+- `entries` lists every setting once, and nothing else. They're sorted, so each is followed at once by those beneath it.
+- Putting a map's `entries` in a new map gives it the same settings, even if their paths were saved as text.
+
+**Edits and reports**
+- An edit changes the setting on its own path, and no other. It only reports paths that this setting decides, or used to.
+- A report covers exactly the paths whose values changed, once each, with their old and new values. `is_empty` is true just when no value changed.
+- A report is sorted. It has no empty subtree, no needless exception, and no subtree that could be joined to the one that it's cut out of.
+
+**Tidying**
+- Tidying changes no path's present value, whatever is spared.
+- It never removes a setting on or beneath a spared path, and never alters a setting that it leaves.
+- Every other setting that it leaves is needed: clearing it would change some path's value. None of those is overruled by a pin, or was before tidying.
+- It returns exactly the settings that it removed, in the order of `entries`. Putting them back undoes it.
+
+**Batches**
 - A batch leaves the settings that its steps would leave one at a time. It's refused just when a step is, with the first such step's position, paths and reason, and then the map is as it was.
-- A batch's report is exact, sorted and concise, as an edit's is, for the values before the first step and after the last. It leaves out each path that the same untouched setting decides before and after. A preview gives the same report or refusal.
-- After a move, each setting on or beneath the source is in the same place relative to the destination, and every other one is where it was.
-- `differences` has one set, block, pin or clear for each path whose own setting differs, in the order of `entries`, and nothing else. Applying them is never refused, and leaves each path with a setting that's the other map's, or equal to it.
-- Putting a map's `entries` in a new map, even with their paths saved as text, gives it the same settings. Putting back what `tidy` returned undoes it.
+- Its report follows the two rules for reports above, for the values before the first step and after the last. A path isn't reported if the same untouched setting decides it before and after.
+- A preview gives the same report or refusal as `apply`.
+- A move loses no setting. Each one on or beneath the source ends up in the same place relative to the destination, and every other one stays where it was.
+- `differences` has one set, block, pin or clear for each path whose own setting differs, in the order of `entries`, and nothing else. Applying them is never refused, and gives the map the other's settings.
 
 No index or slice is ever out of range either, though your build still checks some at run time, and no call loops forever.
 
 ### Where the proofs stop
-- They're checked for maps of Int, Text, `Int?` and F64.
-- For the first three, an unchanged value is the very same value. For F64, see Values above: a change in the sign of a zero isn't reported, `differences` doesn't list it, and it's the only change that tidying can make. NaNs from two different settings count as different values, so an edit between them may be reported, a report may be split at them, and tidying may keep both.
-- They rely on the claims of Stet's own sorted map and text functions.
-- They cover the calls that return, and say nothing of time or memory.
+- With F64, the rules go by `==`, as Values above describes. With the other three types, an unchanged value is the very same value.
+  - 0.0 and -0.0 count as the same. A change from one to the other isn't reported or listed by `differences`, and it's the only change that tidying can make.
+  - NaNs from two different settings count as different. An edit between them may be reported, a report may be split at them, and tidying may keep both.
+- The proofs rely on the claims of Stet's own sorted map and text functions.
+- They say nothing of how much time or memory a call takes.
 
 ## What's only tested
 - That a string literal stands for the path that `parse` gives, and that a bad one stops the build.
