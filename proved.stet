@@ -4,6 +4,7 @@
 // This covers the whole package, without asking users to prove it for their own types.
 must only panic explicitly
 
+import ./demo/replacing { steps_to_replace }
 import ./inherited { PathMap, Step, TreePath }
 import ./paths
 
@@ -115,6 +116,35 @@ fn move<V: Equal + Copy + Owned>(edit map: PathMap<V>, source: TreePath, destina
   }
 }
 
+// README.md's advice for an occupied move replaces the destination, and loses nothing else.
+fn replace_by_move<V: Equal + Copy + Owned>(
+  edit map: PathMap<V>,
+  source: TreePath,
+  destination: TreePath,
+) {
+  claim fails == (source.contains(destination) and source != destination)
+
+  // A setting that's outside both stays where it is,
+  claim every path: TreePath {
+    if fails or not (source.contains(path) or destination.contains(path)) {
+      identical(map.setting_at(path), (old map).setting_at(path))
+    }
+  }
+
+  // and the destination has just the settings that the source had.
+  claim if succeeds {
+    every path: TreePath {
+      every moved: TreePath {
+        if paths.is_moved(path, source, destination, moved) {
+          identical(map.setting_at(moved), (old map).setting_at(path))
+        }
+      }
+    }
+  }
+
+  map.apply(steps_to_replace(map, source, destination))
+}
+
 // A generic function is proved for the types that it's called with, so this calls them all.
 fn use_every_method<V: Equal + Copy + Owned>(take start: PathMap<V>, path: TreePath, value: V) {
   var map = start
@@ -129,6 +159,7 @@ fn use_every_method<V: Equal + Copy + Owned>(take start: PathMap<V>, path: TreeP
   map.block(path)
   map.clear(path)
   move(edit map, path, TreePath.root()) catch refusal { _ = "{refusal}" }
+  replace_by_move(edit map, path, TreePath.root()) catch _ {}
   reload(edit map, PathMap<V>.new())
 }
 
