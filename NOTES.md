@@ -28,6 +28,8 @@
 15. After I apply the differences, my map has the same settings as the other one.
 16. Tidying never removes or alters a setting on or beneath a path that I spared.
 17. Tidying returns exactly the settings that it removed, so putting them back undoes it.
+18. Following README.md's advice for an occupied move keeps every setting that's being moved, and
+    every one outside the destination.
 
 ## Other rules
 - A barrier doesn't stop a pin from above.

@@ -86,7 +86,7 @@ The rest of the map is tidied as usual, including the settings above a spared pa
 
 A move to the same path does nothing. Any other move is refused, even if the source has no settings, for the first of these reasons that applies:
 - `:beneath_source`: the destination is beneath the source.
-- `:occupied`: a setting that isn't being moved is on the destination or beneath it. To replace those, `:remove` the destination first.
+- `:occupied`: a setting that isn't being moved is on the destination or beneath it. To replace those, `:clear` each of them first, as Replacing a folder shows below.
 
 The first refused step refuses the whole batch, and the map is left as it was. The call fails with a `Refusal`, which has the step's `position` (the first is 0), its `source` and `destination`, and the `reason`.
 
@@ -107,6 +107,38 @@ test "renaming a folder" {
   expect views.get("/pics") == "tiles"
 }
 ```
+
+### Replacing a folder
+To move onto a destination that's occupied, clear each setting that's on or beneath the destination and isn't on or beneath the source, and then move, all in one batch. That works wherever the destination is, including above the source and at the root. **Don't `:remove` the destination:** if it's above the source, that removes the settings that you meant to move.
+
+```stet
+import local/inherited { PathMap, Refusal, Step, TreePath }
+
+fn steps_to_replace<V: Equal + Copy + Owned>(
+  map: PathMap<V>,
+  source: TreePath,
+  destination: TreePath,
+) -> List<Step<V>> {
+  paths = map.entries().map(entry => entry.path)
+  in_the_way = paths.filter(path => destination.contains(path) and not source.contains(path))
+  clears = in_the_way.map(path => Step<V>.clear(path))
+  clears + [:move(source, destination)]
+}
+
+test "replacing a folder with one that's inside it" {
+  var views = PathMap<Text>.new()
+  views.apply([:set("/", "list"), :set("/docs", "grid"), :set("/docs/old", "icons")])
+  views.apply([:set("/docs/new", "tiles"), :block("/docs/new/tax")])
+  expect views.apply([:move("/docs/new", "/docs")]) fails Refusal { reason: :occupied, .. }
+
+  views.apply(steps_to_replace(views, "/docs/new", "/docs"))
+  expect views.entries().map(entry => "{entry.path}") == ["/", "/docs", "/docs/tax"]
+  expect views.get("/") == "list" and views.get("/docs") == "tiles"
+  expect views.get("/docs/tax") is none
+}
+```
+
+This reads all of the map's `entries`. If the move comes after other steps in its batch, give `steps_to_replace` a copy of the map that has had those steps.
 
 ### Reloading a config
 Load the new config into a map of its own, and apply the `differences`. There's one set, block, pin or clear for each path whose own setting differs in kind or value, overruled or not, in the order of `entries`. Those steps are never refused.
@@ -191,6 +223,7 @@ These rules are proved for maps of Int, Text, `Int?` and F64, of any size, and f
 - Its report follows the two rules for reports above, for the values before the first step and after the last. A path isn't reported if the same untouched setting decides it before and after.
 - A preview gives the same report or refusal as `apply`.
 - A move loses no setting. Each one on or beneath the source ends up in the same place relative to the destination, and every other one stays where it was.
+- Applying the example's `steps_to_replace` gives the destination just the settings that the source had, each in the same place, and keeps every setting that's outside both. It's refused just when the destination is beneath the source, and then no setting changes.
 - `differences` has one set, block, pin or clear for each path whose own setting differs, in the order of `entries`, and nothing else. Applying them is never refused, and gives the map the other's settings.
 
 No index or slice is ever out of range either, though your build still checks some at run time, and no call loops forever.

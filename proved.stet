@@ -142,7 +142,18 @@ fn replace_by_move<V: Equal + Copy + Owned>(
     }
   }
 
-  map.apply(steps_to_replace(map, source, destination))
+  steps = steps_to_replace(map, source, destination)
+  proof map.replacement_takes_effect(steps, source, destination)
+  map.apply(steps)
+  prove every path: TreePath {
+    every moved: TreePath {
+      if paths.is_moved(path, source, destination, moved) {
+        identical(map.setting_at(moved), (old map).setting_at(path))
+      }
+    }
+  } by {
+    paths.moving_goes_by_names(path, source, destination, moved)
+  }
 }
 
 // A generic function is proved for the types that it's called with, so this calls them all.

@@ -17,3 +17,8 @@ awk -v folder="$examples" '
 for example in "$examples"/*.stet; do
   if grep -q '^test ' "$example"; then stet test "$example"; else stet check "$example"; fi
 done
+
+# The advice for an occupied move is the function that's tested and proved, without its claims.
+advice() { sed -n 's/^pub fn/fn/; /^fn steps_to_replace/,/^}/p' | grep .; }
+stet doc demo/replacing.stet --code | sed 's/^ *[0-9]* | //' | advice > "$examples/proved.txt"
+advice < README.md | diff "$examples/proved.txt" -
