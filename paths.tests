@@ -6,6 +6,15 @@ test "a path is the same however its separators are written" {
   expect "{expected}" == "/app/db"
 }
 
+test "a literal is only ever split at slashes" {
+  literals: List<TreePath> = ["/app.audit", "app.audit/", "audit", "docs/notes.txt", ""]
+  expect literals.map(path => path.names())
+    == [["app.audit"], ["app.audit"], ["audit"], ["docs", "notes.txt"], []]
+}
+
+expect TreePath.parse("app.audit").names() == ["app.audit"]
+expect TreePath.parse("app.audit", separator: '.').names() == ["app", "audit"]
+
 test "the root has no names and no parent" {
   root = TreePath.parse(each("", "/", "///"))
   expect root == TreePath.root() and "{root}" == "/"
