@@ -26,6 +26,13 @@ pub TreePath is Shown {
 
 pub TreePath is FromLiteral<()> {
   fn plan(pieces: [Str], _known: [Nothing?]) -> TreePath fails Refused {
+    // A literal is split at slashes. If it has none, splitting it at dots gives the same path, so
+    // it can't stand for another path than its writer meant.
+    claim if succeeds and pieces.first() is some(written) {
+      result.name_list() == names_in(written, '/')
+        and (written.has('/') or result.name_list() == names_in(written, '.'))
+    }
+
     text = pieces.first() else panic("a literal has at least one piece")
     TreePath.parse(text) catch e { fail Refused { message: "{e}" } }
   }
