@@ -182,6 +182,8 @@ Such an equality has to be transitive, so don't give it a tolerance. If 1 equals
 ## Paths
 A string literal can stand for a `TreePath`, and is checked when the program is built. For other text, use `TreePath.parse(text)`, or `path.child(name)` to go exactly one level down. A path also has `parent()`, `names()` and `contains(other)`.
 
+**A literal is only ever split at slashes,** so "docs/notes.txt" has two names. One that has a dot and no slash, such as "app.audit", stops the build: write "/app/audit" for two names, or "/app.audit" for one. Text that's read at run time is split at the separator that you give, so `TreePath.parse("app.audit")` has one name, and `TreePath.parse("app.audit", separator: '.')` has two.
+
 Extra separators are ignored, so "a/b" and "/a//b/" are the same path, and "" is the root. Names are compared byte for byte. One that's empty, "." or "..", or has a slash in it, fails with `InvalidName`. Paths sort as their text would with a slash on the end, so "/app-old" comes before "/app".
 
 ## Speed
@@ -201,6 +203,7 @@ These rules are proved for maps of Int, Text, `Int?` and F64, of any size, and f
 **Paths**
 - A path is its list of names, each of which is valid, and `contains` goes by whole names. `child` adds exactly one name, and fails just when it's invalid. `parent` drops exactly one.
 - `parse` gives just the names that were written, and fails just when one is invalid. A path that's printed reads back the same.
+- The check of a literal gives just the names between its slashes. It refuses the literal just when one is invalid, or there's a dot and no slash.
 
 **Lookups and saving**
 - A lookup finds the shallowest pin, or else the nearest value or barrier, and names its path. `get` returns that setting's value.
@@ -236,7 +239,7 @@ No index or slice is ever out of range either, though your build still checks so
 - They say nothing of how much time or memory a call takes.
 
 ## What's only tested
-- That a string literal stands for the path that `parse` gives, and that a bad one stops the build.
+- That a string literal stands for the path that its check gives, that a refused one stops the build, and what the message says.
 - That deep paths are fast: a test with a setting a million levels deep would run out of time otherwise.
 - That a large value isn't copied or compared for each setting that it overrules.
 - That tidying is fast with a long list of paths to spare.

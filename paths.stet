@@ -4,7 +4,8 @@ part proofs/names
 
 import type_parts { Nothing }
 
-// A list of names, which is empty for the root. A string literal can stand for one.
+// A list of names, which is empty for the root. A string literal can stand for one, and is only
+// ever split at slashes. One that has a dot and no slash stops the build.
 //
 // The key has a slash before the first name and after each one, as in "/app/db/". So a path
 // contains another exactly when the other's key starts with its own, and when keys are sorted, each
@@ -33,8 +34,24 @@ pub TreePath is FromLiteral<()> {
         and (written.has('/') or result.name_list() == names_in(written, '.'))
     }
 
+    // No other valid path is refused.
+    claim if pieces.first() is some(written) {
+      succeeds
+        == ((written.has('/') or not written.has('.'))
+          and every name in names_in(written, '/') { is_valid_name(name) })
+    }
+
     text = pieces.first() else panic("a literal has at least one piece")
-    TreePath.parse(text) catch e { fail Refused { message: "{e}" } }
+    path = TreePath.parse(text) catch e { fail Refused { message: "{e}" } }
+    if text.has('.') and not text.has('/') {
+      split = TreePath.parse(text, separator: '.') catch e { fail Refused { message: "{e}" } }
+      fail Refused {
+        message: "\"{text}\" has a dot and no slash, so it could be either of two paths. "
+          + "Write \"{split}\" if dots separate its names, or \"{path}\" if it's one name",
+      }
+    }
+
+    path
   }
 
   fn fill(plan: TreePath, .._holes: ()) -> TreePath { plan }
