@@ -165,7 +165,7 @@ fn use_every_method<V: Equal + Copy + Owned>(take start: PathMap<V>, path: TreeP
   _ = tidy_and_clear(edit map, [path], TreePath.root())
 
   report = map.set(path, value)
-  _ = (report.covers(path), report.is_empty())
+  _ = (report.covers(path), report.covers_each([path]), report.is_empty())
   map.pin(path, value)
   map.block(path)
   map.clear(path)

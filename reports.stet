@@ -19,6 +19,13 @@ pub fn Report.covers(self, path: TreePath) -> Bool {
   @subtrees.any(subtree => subtree.covers(path))
 }
 
+// What `covers` says of each path. They may be in any order, and may repeat.
+pub fn Report.covers_each(self, paths: [TreePath]) -> List<Bool> {
+  claim result.size == paths.size and every at, path in paths { result[at] == @covers(path) }
+
+  paths.map(path => @covers(path))
+}
+
 // Whether the edit left every path's value as it was.
 pub fn Report.is_empty(self) -> Bool { @subtrees.is_empty() }
 

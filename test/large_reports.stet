@@ -1,6 +1,8 @@
 // Asking a report of 200,000 subtrees or exceptions about as many paths takes under ten seconds.
 
-import inherited { PathMap, Report, TreePath }
+import random
+
+import inherited { PathMap, Report, Step, TreePath }
 
 const size = 200_000
 
@@ -10,7 +12,7 @@ fn path_of(text: Str) -> TreePath {
 
 fn check(title: Str, report: Report<Int>, asked: [TreePath], expected: [Bool]) {
   start = Clock.monotonic()
-  answers = asked.map(path => report.covers(path))
+  answers = report.covers_each(asked)
   time = Clock.monotonic() - start
   Console.print("{title}: {time.ms()} ms")
   if answers != expected { panic("{title}: the answer is wrong") }
@@ -37,7 +39,32 @@ fn many_subtrees() {
   check("many subtrees", report, asked, List.filled_by(size, n => n < size - 1))
 }
 
+// Settings that are drawn at random give subtrees inside exceptions, to any depth. The paths that
+// are asked about are in no order, and a third of them are the same one.
+fn drawn(width: Int, depth: Int) {
+  var rng = random.new(1), map = PathMap<Int>.new()
+  places = List.filled_by(size, _ => {
+    names = List.filled_by(depth - rng.below(depth / 2 + 1), _ => "{rng.below(width)}")
+    path_of("/d/{names.join("/")}")
+  })
+
+  map.apply(places.map(path => Step<Int>.set(path, rng.below(3))))
+  var asked = places + places.map(path => path_of("{path}/x")) + List.filled(size, places[0])
+  rng.shuffle(edit asked)
+
+  steps: List<Step<Int>> = [:set("/", 0), :pin("/", 0), :move("/d", "/e")]
+  for step in steps {
+    var edited = copy map
+    report = edited.apply([step])
+    expected = asked.map(path => edited.get(path) != map.get(path))
+    check("{depth} levels of {width}, {step}", report, asked, expected)
+  }
+}
+
 fn main() {
   many_exceptions()
   many_subtrees()
+  drawn(width: size, depth: 1)
+  drawn(width: 300, depth: 2)
+  drawn(width: 2, depth: 18)
 }

@@ -66,6 +66,9 @@ pub fn check_report(report: Report<Color>, was: Model, plain: Model, places: [Li
     expect covering.all(subtree => subtree.before == before and subtree.after == after)
   }
 
+  expect report.covers_each(places.map(names => path_of(names)))
+    == places.map(names => was.value(names) != plain.value(names))
+
   check_is_concise(report)
 }
 
