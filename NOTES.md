@@ -30,6 +30,7 @@
 17. Tidying returns exactly the settings that it removed, so putting them back undoes it.
 18. Following README.md's advice for an occupied move keeps every setting that's being moved, and
     every one outside the destination.
+19. Asking a report about many paths gives the same answers as asking about each alone.
 
 ## Other rules
 - A barrier doesn't stop a pin from above.

@@ -50,7 +50,7 @@ A path has at most one setting, which is `:value(v)`, `:barrier` or `:pin(v)`. A
 | `preview(steps)` | Returns the report or the refusal that `apply` would, and changes nothing. |
 | `differences(other)` | Lists the steps that would give this map the other's settings. |
 
-Each of the first five returns a `Report`. Its `subtrees` each have a `root`, the `exceptions` that are cut out of it, and the value that all its paths had `before` and have `after`. One subtree may be inside another's exception. `report.covers(path)` says whether a path changed.
+Each of the first five returns a `Report`. Its `subtrees` each have a `root`, the `exceptions` that are cut out of it, and the value that all its paths had `before` and have `after`. One subtree may be inside another's exception. `report.covers(path)` says whether a path changed, and `report.covers_each(paths)` says it of many at once. See Asking about many paths below.
 
 Tidying goes by the values that paths have now. So it removes what a pin overrules, and a pin that repeats the value above it, though either could have mattered to a later edit.
 
@@ -74,6 +74,22 @@ test "auditing carries on whatever becomes of the root" {
 The list may be in any order, and may have repeats, paths beneath one another and paths with no settings. It's for that one call, so pass it each time.
 
 The rest of the map is tidied as usual, including the settings above a spared path. But tidying never changes a value, so a pin that repeats the value above it stays if a spared setting would otherwise take over with a different one. With 1 on "/", a pin of 1 on "/a" and 2 on "/a/b", sparing "/a/b" keeps the pin too.
+
+### Asking about many paths
+`covers` reads the whole report each time, so don't call it in a loop. `covers_each` returns a Bool for each path that you give it, in the same order. The paths may be in any order, and may repeat. It gives the same answers as `covers`, even for a report that you built by hand.
+
+```stet
+import local/inherited { PathMap, TreePath }
+
+test "finding which loggers to refresh" {
+  var levels = PathMap<Text>.new()
+  levels.set("/app/db", "debug")
+  loggers: List<TreePath> = ["/web", "/app/db/pool", "/app", "/web"]
+
+  report = levels.set("/", "warn")
+  expect report.covers_each(loggers) == [true, false, true, true]
+}
+```
 
 ## Batches
 `apply` takes a list of `Step`s in order, and each sees what the earlier ones left. Its report compares the values before the first step with those after the last, so it leaves out a path that changes and changes back.
@@ -193,7 +209,7 @@ A list of paths to spare is sorted once, and then read alongside the settings. t
 
 A batch or a preview only visits the settings on or beneath the paths that it names, and looks up what those paths inherit. Its sets, blocks, pins and clears share one visit, however many there are, and each move or removal also visits the settings that it takes. With 200,000 settings, test/large_batches.stet measured 0.3 s for a batch that sets the root 20,000 times, and 0.1 s to preview and apply 2,000 batches of ten edits. `differences` visits all of both maps.
 
-`report.covers` goes through the whole report on each call, which took about 35 µs with 50,000 exceptions. To refresh many paths after a large edit, loop over `subtrees` or call `get`.
+`report.covers` goes through the whole report on each call, which took about 35 µs with 50,000 exceptions. `report.covers_each` sorts a copy of the paths, and then makes a few binary searches for each subtree and exception, and one for each path. So its time grows with the number of paths plus the size of the report, times a logarithm. test/large_reports.stet measured 0.2 s for 400,000 paths and 200,000 exceptions, and about a second for 600,000 shuffled paths. If you build a report whose subtrees overlap, a path is visited once for each that covers it.
 
 An edit, a batch or a preview copies only the values in its report, `differences` copies those in its steps, and tidying copies none. `apply` takes its steps, so they're copied too if you use them afterward. But each subtree has its own `before` and `after`, even if you ignore the report, so pinning 100 KB over 10,000 different settings takes 1 GB. Make large values `Frozen`, as in `PathMap<Frozen<Text>>`, and they're shared.
 
@@ -214,6 +230,7 @@ These rules are proved for maps of Int, Text, `Int?` and F64, of any size, and f
 - An edit changes the setting on its own path, and no other. It only reports paths that this setting decides, or used to.
 - A report covers exactly the paths whose values changed, once each, with their old and new values. `is_empty` is true just when no value changed.
 - A report is sorted. It has no empty subtree, no needless exception, and no subtree that could be joined to the one that it's cut out of.
+- `covers_each` answers as `covers` does for each path, in order, for any report and any list of paths.
 
 **Tidying**
 - Tidying changes no path's present value, whatever is spared.
@@ -242,7 +259,7 @@ No index or slice is ever out of range either, though your build still checks so
 - That a string literal stands for the path that its check gives, that a refused one stops the build, and what the message says.
 - That deep paths are fast: a test with a setting a million levels deep would run out of time otherwise.
 - That a large value isn't copied or compared for each setting that it overrules.
-- That tidying is fast with a long list of paths to spare.
+- That tidying is fast with a long list of paths to spare, and `covers_each` with many paths and a large report.
 - That batches are fast on a large map, and that a NaN that's moved away and back isn't reported.
 - The words of a refusal's message.
 - Values of other types, including Sets and a type with its own equality. The tests compare lookups, reports and tidying with a plain model, on generated edits and on all 1,296 ways to set up four paths. They do the same for generated batches, differences and lists of paths to spare.

@@ -14,16 +14,58 @@ pub fn Subtree.covers(self, path: TreePath) -> Bool {
 // The subtrees don't overlap, though one may be inside another's exception. They're sorted by root.
 pub data Report<V> { subtrees: List<Subtree<V>> }
 
-// Whether the edit changed this path's value.
+// Whether the edit changed this path's value. This reads the whole report, so use `covers_each` to
+// ask about many paths.
 pub fn Report.covers(self, path: TreePath) -> Bool {
   @subtrees.any(subtree => subtree.covers(path))
 }
 
-// What `covers` says of each path. They may be in any order, and may repeat.
+// What `covers` says of each path. They may be in any order, and may repeat. They're sorted once,
+// and then each root and exception is found among them by binary search.
 pub fn Report.covers_each(self, paths: [TreePath]) -> List<Bool> {
   claim result.size == paths.size and every at, path in paths { result[at] == @covers(path) }
 
-  paths.map(path => @covers(path))
+  sorted = paths.sorted()
+  var covered = List.filled(sorted.size, false)
+  for done, subtree in @subtrees {
+    invariant covered.size == sorted.size and every at, path in sorted {
+      covered[at] == @subtrees[..done].any(earlier => earlier.covers(path))
+    }
+
+    subtree.mark(sorted, edit covered)
+  }
+
+  paths.map(path => covered[outlines.position_of(sorted, path)])
+}
+
+// Marks the paths that this subtree covers, and jumps over those in its exceptions. So if a
+// report's subtrees don't overlap, each path is only visited once, however they're nested.
+fn Subtree.mark(self, sorted: [TreePath], edit covered: List<Bool>) {
+  proved require outlines.is_sorted(sorted) and covered.size == sorted.size
+  claim covered.size == sorted.size
+    and every at, path in sorted { covered[at] == ((old covered)[at] or @covers(path)) }
+
+  whole = outlines.span(sorted, @root)
+  gaps = @exceptions.map(exception => outlines.span(sorted, exception)).sorted_by(gap => gap.start)
+  var next = whole.start
+  prove every at, path in sorted {
+    @exceptions.any(exception => exception.contains(path))
+      == gaps.any(gap => gap.start <= at < gap.end)
+  }
+
+  for done, gap in gaps {
+    invariant covered.size == sorted.size and whole.start <= next <= sorted.size
+    invariant every passed in gaps[..done] { passed.end <= next }
+    invariant every at, path in sorted {
+      covered[at] == ((old covered)[at] or at < next and @covers(path))
+    }
+
+    end = min(gap.start, whole.end)
+    if next < end { covered[next..end].fill(true) }
+    next = max(next, gap.end)
+  }
+
+  if next < whole.end { covered[next..whole.end].fill(true) }
 }
 
 // Whether the edit left every path's value as it was.
