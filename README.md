@@ -52,7 +52,25 @@ A path has at most one setting, which is `:value(v)`, `:barrier` or `:pin(v)`. A
 
 Each of the first five returns a `Report`. Its `subtrees` each have a `root`, the `exceptions` that are cut out of it, and the value that all its paths had `before` and have `after`. One subtree may be inside another's exception. `report.covers(path)` says whether a path changed, and `report.covers_each(paths)` says it of many at once. See Asking about many paths below.
 
-Tidying goes by the values that paths have now. So it removes what a pin overrules, and a pin that repeats the value above it, though either could have mattered to a later edit.
+**Tidying goes by the values that paths have now, so it can remove a barrier or a pin that would have mattered to a later edit.** It removes a barrier that has no value above it to block, a value or a pin that repeats the value above it, and whatever a pin overrules. If you block "/secret" before anything is set above it, tidy, and then set "/", that value reaches "/secret". To keep such a setting, spare its path every time that you tidy, which also keeps those beneath it.
+
+```stet
+import local/inherited { PathMap }
+
+test "a barrier that blocks nothing yet is only kept if it's spared" {
+  var access = PathMap<Text>.new()
+  access.block("/secret")
+
+  var careless = copy access
+  expect careless.tidy().map(removed => "{removed.path}") == ["/secret"]
+  careless.set("/", "open")
+  expect careless.get("/secret") == "open"
+
+  expect access.tidy(sparing: ["/secret"]).is_empty()
+  access.set("/", "open")
+  expect access.get("/secret") is none
+}
+```
 
 ### Sparing subtrees
 Some settings make no difference today, and are there on purpose. Give `tidy` a list of paths, and each setting on one of them or beneath it stays as it is.

@@ -305,8 +305,9 @@ pub spec fn PathMap.is_limited_to(
 }
 
 // Removes the settings that make no difference to any path's value now, and returns them in the
-// order of `entries`. That includes those that a pin overrules, and a pin that repeats the value
-// from above it, though either could have mattered to a later edit.
+// order of `entries`. That includes a barrier with no value above it to block, a pin that repeats
+// the value from above it, and what a pin overrules, though each could have mattered to a later
+// edit. To keep one, spare its path.
 //
 // The settings on or beneath a path in `sparing` stay as they are. So does a pin above one of them,
 // if that setting would give its path another value once the pin was gone.

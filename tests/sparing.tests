@@ -20,6 +20,17 @@ test "a spared setting carries on when the root changes" {
     == [Subtree { root: "/", exceptions: ["/audit"], before: "info", after: "error" }]
 }
 
+test "a barrier with nothing to block yet is removed, unless it's spared" {
+  var access = PathMap<Text>.new()
+  access.block("/secret")
+  var unspared = copy access
+  expect unspared.tidy() == [Entry { path: "/secret", setting: :barrier }]
+
+  expect access.tidy(sparing: ["/secret"]).is_empty()
+  access.set("/", "open")
+  expect access.get("/secret") is none
+}
+
 test "sparing goes by whole names, and isn't remembered" {
   var views = PathMap<Text>.new()
   views.apply([:set("/", "list"), :set("/docs", "grid"), :set("/docs/a", "grid")])
