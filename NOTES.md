@@ -1,11 +1,7 @@
 # Notes
 
 ## Open questions
-- **May tidying remove a pin that repeats the value above it, if it overrules a spared setting?**
-  Only if no value would change. With 1 on /, a pin of 1 on /a and 2 on /a/b, sparing /a/b keeps the
-  pin, since /a/b would otherwise go from 1 to 2. The ticket has the settings above a spared path
-  tidied "as usual", which would remove it, but rule 5 comes first. Where several pins are above the
-  spared setting, it's the shallowest that stays, and the others go because they're overruled.
+None.
 
 ## Rules that must always hold
 1. If there's a pin on my path or above it, I get the shallowest one's value, whatever else is set.

@@ -91,7 +91,7 @@ test "auditing carries on whatever becomes of the root" {
 
 The list may be in any order, and may have repeats, paths beneath one another and paths with no settings. It's for that one call, so pass it each time.
 
-The rest of the map is tidied as usual, including the settings above a spared path. But tidying never changes a value, so a pin that repeats the value above it stays if a spared setting would otherwise take over with a different one. With 1 on "/", a pin of 1 on "/a" and 2 on "/a/b", sparing "/a/b" keeps the pin too.
+The rest of the map is tidied as usual, including the settings above a spared path. But tidying never changes a value, so a pin that repeats the value above it stays just when a spared setting would otherwise take over with a different one. Of several such pins, the shallowest stays. With 1 on "/", a pin of 1 on "/a" and 2 on "/a/b", sparing "/a/b" keeps the pin too.
 
 ### Asking about many paths
 `covers` reads the whole report each time, so don't call it in a loop. `covers_each` returns a Bool for each path that you give it, in the same order. The paths may be in any order, and may repeat. It gives the same answers as `covers`, even for a report that you built by hand.
