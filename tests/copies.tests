@@ -104,3 +104,15 @@ test "a report shares a value that's Frozen, however many subtrees have it" {
   allocated = sim.bytes_allocated(() => { expect map.pin("/", large).subtrees.size == 21 })
   expect allocated / value_size == 0
 }
+
+const readme: [u8] = embed "../README.md"
+
+test "README.md says that a lookup and a list of the settings copy a value" {
+  var map = PathMap<Text>.new()
+  map.set("/", large_value(:red))
+  expect sim.bytes_allocated(() => { _ = map.lookup("/a") }) / value_size == 1
+  expect sim.bytes_allocated(() => { _ = map.entries() }) / value_size == 1
+
+  name = each("`lookup`", "`entries`")
+  expect readme.utf8_lossy().lines().any(line => line.contains("copies") and line.contains(name))
+}
