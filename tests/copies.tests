@@ -106,13 +106,70 @@ test "a report shares a value that's Frozen, however many subtrees have it" {
 }
 
 const readme: [u8] = embed "../README.md"
+const inherited_source: [u8] = embed "../inherited.stet"
+const batches_source: [u8] = embed "../batches.stet"
+const reports_source: [u8] = embed "../reports.stet"
 
-test "README.md says that a lookup and a list of the settings copy a value" {
+// The name of each public method of a type that holds values.
+fn public_calls() -> List<Text> {
+  source = concat([inherited_source, batches_source, reports_source]).utf8_lossy()
+  source.lines().filter_map(line => {
+    signature = try (try line.strip_prefix("pub fn ")).cut('.').1
+    "{signature.cut('(').0}"
+  })
+}
+
+// Whether the call is in the first column of README.md's table of what's copied.
+fn is_listed(call: Str) -> Bool {
+  text = readme.utf8_lossy()
+  section = text.cut_text("### What's copied\n").1 else return false
+  section.cut_text("\n#").0.lines().any(line => {
+    line.strip_prefix("| ") is some(row) and row.cut('|').0.contains("`{call}`")
+  })
+}
+
+// Makes the call where it has large values to find, replace, remove or report.
+fn copies_a_value(call: Str) -> Bool {
   var map = PathMap<Text>.new()
-  map.set("/", large_value(:red))
-  expect sim.bytes_allocated(() => { _ = map.lookup("/a") }) / value_size == 1
-  expect sim.bytes_allocated(() => { _ = map.entries() }) / value_size == 1
+  report = map.set("/", large_value(:red))
+  map.apply([:set("/a", large_value(:blue)), :set("/a/b", large_value(:blue))])
+  setting = Setting<Text>.value(large_value(:red))
+  allocated = sim.bytes_allocated(() => {
+    match call {
+      "new" => _ = PathMap<Text>.new()
+      "get" => _ = map.get("/a")
+      "lookup" => _ = map.lookup("/a")
+      "setting_at" => _ = map.setting_at("/a")
+      "given" => _ = setting.given()
+      "entries" => _ = map.entries()
+      "set" => map.set("/a", "small")
+      "block" => map.block("/a")
+      "pin" => map.pin("/a", "small")
+      "clear" => map.clear("/a")
+      "put" => map.put("/a", none)
+      "tidy" => map.tidy()
+      "apply" => map.apply([:move("/a", "/b")])
+      "preview" => _ = map.preview([:move("/a", "/b")])
+      "differences" => _ = PathMap<Text>.new().differences(map)
+      "covers" => _ = report.covers("/a")
+      "covers_each" => _ = report.covers_each(["/a", "/b"])
+      "is_empty" => _ = report.is_empty()
+      else => panic("add a case for `{call}`")
+    }
+  })
 
-  name = each("`lookup`", "`entries`")
-  expect readme.utf8_lossy().lines().any(line => line.contains("copies") and line.contains(name))
+  allocated >= value_size
+}
+
+test "README.md lists just the calls that copy a value" {
+  calls = public_calls()
+  expect calls.has("get") and calls.has("apply") and calls.has("covers")
+  expect calls.filter(call => copies_a_value(call)) == calls.filter(call => is_listed(call))
+}
+
+test "a lookup copies one value, and a list of the settings copies each once" {
+  var map = PathMap<Text>.new()
+  map.apply([:set("/", large_value(:red)), :pin("/a", large_value(:red)), :block("/b")])
+  expect sim.bytes_allocated(() => { _ = map.lookup("/a/b") }) / value_size == 1
+  expect sim.bytes_allocated(() => { _ = map.entries() }) / value_size == 2
 }
