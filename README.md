@@ -172,7 +172,7 @@ test "replacing a folder with one that's inside it" {
 }
 ```
 
-This reads all of the map's `entries`. If the move comes after other steps in its batch, give `steps_to_replace` a copy of the map that has had those steps.
+This calls `entries`, so it visits the whole map and copies its values. If the move comes after other steps in its batch, give `steps_to_replace` a copy of the map that has had those steps.
 
 ### Reloading a config
 Load the new config into a map of its own, and apply the `differences`. There's one set, block, pin or clear for each path whose own setting differs in kind or value, overruled or not, in the order of `entries`. Those steps are never refused.
@@ -229,7 +229,19 @@ A batch or a preview only visits the settings on or beneath the paths that it na
 
 `report.covers` goes through the whole report on each call, which took about 35 µs with 50,000 exceptions. `report.covers_each` sorts a copy of the paths, and then makes a few binary searches for each subtree and exception, and one for each path. So its time grows with the number of paths plus the size of the report, times a logarithm. test/large_reports.stet measured 0.2 s for 400,000 paths and 200,000 exceptions, and about a second for 600,000 shuffled paths. If you build a report whose subtrees overlap, a path is visited once for each that covers it.
 
-An edit, a batch or a preview copies only the values in its report, `differences` copies those in its steps, and tidying copies none. `apply` takes its steps, so they're copied too if you use them afterward. But each subtree has its own `before` and `after`, even if you ignore the report, so pinning 100 KB over 10,000 different settings takes 1 GB. Make large values `Frozen`, as in `PathMap<Frozen<Text>>`, and they're shared.
+### What's copied
+| Call | The values that it copies |
+|-|-|
+| `lookup` | The deciding setting's, on every call. If you don't need its path, use `get`. |
+| `entries` | Every setting's. |
+| `set`, `pin`, `put` | Those in the report, and the one that you pass if you use it afterward. |
+| `block`, `clear`, `preview` | Those in the report. |
+| `apply` | Those in the report, and those in the steps if you use them afterward. |
+| `differences` | Those in its steps. |
+
+No other call copies a value. `get`, `setting_at` and `given` lend theirs, which is only copied if you store it. `tidy` hands over those that it removes. A copy of a map or a report has a copy of each of its values.
+
+Each subtree of a report has its own `before` and `after`, even if you ignore the report, so pinning 100 KB over 10,000 different settings takes 1 GB. Make large values `Frozen`, as in `PathMap<Frozen<Text>>`, and they're shared.
 
 ## What's proved
 These rules are proved for maps of Int, Text, `Int?` and F64, of any size, and for every path, including paths that were never mentioned. Maps of other types, such as a variant of your own, run the same code but are only tested.
@@ -276,7 +288,7 @@ No index or slice is ever out of range either, though your build still checks so
 ## What's only tested
 - That a string literal stands for the path that its check gives, that a refused one stops the build, and what the message says.
 - That deep paths are fast: a test with a setting a million levels deep would run out of time otherwise.
-- That a large value isn't copied or compared for each setting that it overrules.
+- Which calls copy a value, and that a large one isn't copied or compared for each setting that it overrules.
 - That tidying is fast with a long list of paths to spare, and `covers_each` with many paths and a large report.
 - That batches are fast on a large map, and that a NaN that's moved away and back isn't reported.
 - The words of a refusal's message.

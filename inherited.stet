@@ -67,7 +67,7 @@ pub fn PathMap.get(self, path: TreePath) -> read V? {
 }
 
 // The setting that decides the path's value, and where it is. It's none if nothing is set on the
-// path or above it.
+// path or above it. Unlike `get`, this copies the value.
 pub fn PathMap.lookup(self, path: TreePath) -> Entry<V>? {
   claim if result is some(found) {
     @decides(found.path, path) and identical(@setting_at(found.path), some(found.setting))
@@ -175,7 +175,7 @@ pub fn PathMap.setting_at(self, path: TreePath) -> read Setting<V>? {
   @settings.get(path.key)
 }
 
-// All the settings, each followed by those beneath it.
+// A copy of all the settings, each followed by those beneath it.
 pub fn PathMap.entries(self) -> List<Entry<V>> {
   claim every entry in result { identical(@setting_at(entry.path), some(entry.setting)) }
   claim every path: TreePath {
