@@ -60,7 +60,6 @@ internal fn Outline.union(self, other: Outline) -> Outline {
     }
 
     while next < other.paths.size and other.paths[next] < path {
-      invariant 0 <= next <= other.paths.size
       invariant is_merged(merged, @paths, at, other.paths, next)
 
       merged.push(other.paths[next])

@@ -104,12 +104,8 @@ internal proof fn PathMap.replacement_takes_effect(
       @setting_after(steps[..steps.size - 1], key) is none
     }
   } by {
-    @clears_take_effect(steps[..steps.size - 1], key)
     if @stored(key) is not none { prove @setting_at(TreePath.of_key(key)) is not none }
   }
-
-  prove (@reason_to_refuse(steps, steps.size - 1) is none)
-    == (source == destination or not source.contains(destination))
 }
 
 proof fn PathMap.clears_take_effect(self, steps: [Step<V>], key: [u8]) {
