@@ -159,6 +159,7 @@ internal fn span(sorted: [TreePath], top: TreePath) -> Span {
 internal fn position_of(sorted: [TreePath], path: TreePath) -> Size {
   proved require is_sorted(sorted)
   claim result <= sorted.size and every at, other in sorted { (other < path) == (at < result) }
+  claim if sorted.has(path) { result < sorted.size and sorted[result] == path }
 
   sorted.partition_point(other => other < path)
 }

@@ -35,7 +35,15 @@ pub fn Report.covers_each(self, paths: [TreePath]) -> List<Bool> {
     subtree.mark(sorted, edit covered)
   }
 
-  paths.map(path => covered[outlines.position_of(sorted, path)])
+  var answers = List<Bool>()
+  for at, path in paths {
+    invariant answers.size == at and every done in 0..at { answers[done] == @covers(paths[done]) }
+
+    prove sorted.has(path)
+    answers.push(covered[outlines.position_of(sorted, path)])
+  }
+
+  answers
 }
 
 // Marks the paths that this subtree covers, and jumps over those in its exceptions. So if a
