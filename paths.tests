@@ -15,6 +15,13 @@ test "a literal is only ever split at slashes" {
 expect TreePath.parse("app.audit").names() == ["app.audit"]
 expect TreePath.parse("app.audit", separator: '.').names() == ["app", "audit"]
 
+test "with a dot as the separator, extra dots are ignored, and the first invalid name fails" {
+  expect TreePath.parse("..a..b.", separator: '.') == "/a/b"
+  expect TreePath.parse("a.b/c.d/e", separator: '.') fails invalid
+    and invalid == InvalidName { name: "b/c" }
+    and "{invalid}" == "\"b/c\" can't be a name in a path"
+}
+
 test "the root has no names and no parent" {
   root = TreePath.parse(each("", "/", "///"))
   expect root == TreePath.root() and "{root}" == "/"

@@ -64,6 +64,38 @@ test "a refused step refuses the whole batch" {
     == "the step at index 1 can't move /a to /b: there's a setting on the destination or beneath it"
 }
 
+fn two_folders() -> PathMap<Text> {
+  var map = PathMap<Text>.new()
+  map.apply([:set("/a", "x"), :set("/b", "y"), :block("/b/c")])
+  map
+}
+
+test "two folders swap by way of a third, which isn't reported" {
+  var map = two_folders()
+  report = map.apply([:move("/a", "/t"), :move("/b", "/a"), :move("/t", "/b")])
+  expect map.entries() == [
+    Entry { path: "/a", setting: :value("y") },
+    Entry { path: "/a/c", setting: :barrier },
+    Entry { path: "/b", setting: :value("x") },
+  ]
+
+  expect report.subtrees == [
+    Subtree { root: "/a", exceptions: ["/a/c"], before: "x", after: "y" },
+    Subtree { root: "/a/c", exceptions: [], before: "x", after: none },
+    Subtree { root: "/b", exceptions: ["/b/c"], before: "y", after: "x" },
+    Subtree { root: "/b/c", exceptions: [], before: none, after: "x" },
+  ]
+
+  expect not report.covers("/t")
+}
+
+test "an earlier move can occupy a destination, and the first refusal is the one that's given" {
+  var map = two_folders()
+  expect map.apply([:move("/a", "/t"), :move("/b", "/t"), :move("/b", "/b/x")]) fails refusal
+    and refusal == Refusal { position: 1, source: "/b", destination: "/t", reason: :occupied }
+  expect map.entries() == two_folders().entries()
+}
+
 test "a removal makes room for a move" {
   var map = PathMap<Int>.new()
   map.apply([:set("/a", 1), :set("/b/c", 2)])

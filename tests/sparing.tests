@@ -20,6 +20,15 @@ test "a spared setting carries on when the root changes" {
     == [Subtree { root: "/", exceptions: ["/audit"], before: "info", after: "error" }]
 }
 
+test "sparing a path doesn't keep the setting that it inherits from" {
+  var levels = PathMap<Text>.new()
+  levels.apply([:set("/", "info"), :set("/audit", "info")])
+  expect levels.tidy(sparing: ["/audit/pay"]) == [Entry { path: "/audit", setting: :value("info") }]
+  expect levels.set("/", "error").subtrees
+    == [Subtree { root: "/", exceptions: [], before: "info", after: "error" }]
+  expect levels.get("/audit/pay") == "error"
+}
+
 test "a barrier with nothing to block yet is removed, unless it's spared" {
   var access = PathMap<Text>.new()
   access.block("/secret")
@@ -77,6 +86,14 @@ test "that pin goes if the spared settings would give the same values without it
   map.apply([:set("/", 1), :pin("/a", 1), :set("/a/b", 1), :pin("/a/c", 1), :set("/a/c/d", 2)])
   expect paths_of(map.tidy(sparing: ["/a/b", "/a/c", "/a/e"])) == ["/a"]
   expect map.get("/a/c/d") == 1
+}
+
+test "that pin goes, with what it overrules, if the spared path has no setting" {
+  var map = PathMap<Text>.new()
+  map.apply([:set("/", "x"), :pin("/a", "x"), :set("/a/b", "y")])
+  expect map.tidy(sparing: ["/a/b/c"])
+    == [Entry { path: "/a", setting: :pin("x") }, Entry { path: "/a/b", setting: :value("y") }]
+  expect map.get("/a/b/c") == "x"
 }
 
 test "of two pins above a spared setting, the shallowest stays" {

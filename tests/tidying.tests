@@ -35,6 +35,14 @@ test "removing a needless pin doesn't bring back what it overruled" {
   expect map.get("/a/b") == 1
 }
 
+test "tidying may change which path a lookup names" {
+  var levels = PathMap<Text>.new()
+  levels.apply([:set("/", "info"), :set("/a", "info")])
+  expect levels.lookup("/a/b") == Entry { path: "/a", setting: :value("info") }
+  levels.tidy()
+  expect levels.lookup("/a/b") == Entry { path: "/", setting: :value("info") }
+}
+
 test "an empty map is tidy" {
   var map = PathMap<Int>.new()
   expect map.tidy().is_empty()

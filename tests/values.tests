@@ -112,6 +112,18 @@ test "a batch doesn't report a NaN that the same setting gives before and after"
   expect map.apply([:set("/a/b", 0.0 / 0.0)]).covers("/a/b")
 }
 
+test "a NaN that's moved up isn't reported where it still decides" {
+  var map = PathMap<F64>.new()
+  map.set("/a/b", 0.0 / 0.0)
+  report = map.apply([:move("/a/b", "/a")])
+  expect report.subtrees is [subtree]
+    and subtree.root == "/a"
+    and subtree.exceptions == ["/a/b"]
+    and subtree.before is none
+    and subtree.after?.is_nan() == true
+  expect report.covers_each(["/a", "/a/b", "/a/c"]) == [true, false, true]
+}
+
 test "a batch beneath a pin of NaN reports nothing" {
   var map = PathMap<F64>.new()
   map.apply([:pin("/", 0.0 / 0.0), :set("/a/b", 1.5)])
