@@ -8,6 +8,8 @@
 pub module
 
 part batches
+part map/edits
+part map/lookups
 part proofs/comparisons
 part proofs/edits
 part proofs/lookups
@@ -58,115 +60,6 @@ pub fn PathMap.new() -> PathMap<V> {
   PathMap { settings: SortedMap.new() }
 }
 
-// The path's effective value.
-pub fn PathMap.get(self, path: TreePath) -> read V? {
-  from self
-  claim identical(result, @value_of(path.key))
-
-  (try @decision(path)).setting.given()
-}
-
-// The setting that decides the path's value, and where it is. It's none if nothing is set on the
-// path or above it. Unlike `get`, this copies the value.
-pub fn PathMap.lookup(self, path: TreePath) -> Entry<V>? {
-  claim if result is some(found) {
-    @decides(found.path, path) and identical(@setting_at(found.path), some(found.setting))
-  } else {
-    every other: TreePath {
-      if other.contains(path) { @setting_at(other) is none }
-    }
-  }
-
-  claim match result?.setting {
-    some(:value(value) | :pin(value)) => identical(@get(path), some(value))
-    some(:barrier) | none => @get(path) is none
-  }
-
-  proof @source_decides(path.key)
-  found = try @decision(path)
-  Entry { path: TreePath.of_key(path.key[..found.key_size]), setting: found.setting }
-}
-
-// The shallowest pin wins, and otherwise the nearest setting decides.
-pub spec fn PathMap.decides(self, source: TreePath, path: TreePath) -> Bool {
-  source.contains(path) and @setting_at(source) is some(setting) and every other: TreePath {
-    if other.contains(path) and @setting_at(other) is some(rival) {
-      if rival is :pin(_) {
-        setting is :pin(_) and source.contains(other)
-      } else {
-        setting is :pin(_) or other.contains(source)
-      }
-    }
-  }
-}
-
-// A deciding setting. Its key is the first `key_size` bytes of the key that was looked up.
-data Decision<V> { key_size: Size, setting: read Setting<V> }
-
-// A search takes time in proportion to its key's size, so searching at every level of a deep path
-// would take quadratic time. This skips the levels that the last search showed to have no setting.
-fn PathMap.decision(self, path: TreePath) -> Decision<V>? {
-  from self
-  claim identical(result?.setting, @ruling(path.key))
-  claim (result?.key_size else 0) == @source_size(path.key)
-
-  var nearest: Decision<V>? = none
-  var key = ""       // This grows in place, since a search by a slice would copy it at every level.
-  var next_size = 0  // There's no other setting on the way down until the key has this size.
-  for at, byte in path.key.bytes {
-    invariant key.size <= at and key.bytes == path.key.bytes[..key.size]
-    invariant identical(nearest?.setting, @ruling(path.key.bytes[..at]))
-      and nearest?.setting is not some(:pin(_))
-    invariant next_size <= path.key.size
-      and every size in at + 1..next_size { @stored(path.key.bytes[..size]) is none }
-
-    if byte != '/' or at + 1 < next_size { continue }
-    key.add(path.key[key.size..at + 1])
-    first = @first_within(key) else {
-      proof @inherits(path.key.bytes[..at], path.key)
-      break
-    }
-
-    if first.key.size > key.size {
-      next_size = first.key.bytes.common_prefix(path.key).size
-      continue
-    }
-
-    nearest = Decision { key_size: key.size, setting: first.value }
-    if first.value is :pin(_) {
-      proof @pin_reaches(key, path.key)
-      break
-    }
-  }
-
-  nearest
-}
-
-// The first setting that's on the key's path or beneath it. So there's none in between the two.
-fn PathMap.first_within(self, key: Text) -> read sorted.Entry<Text, Setting<V>>? {
-  from self
-  claim if result is some(first) {
-    first.key.starts_with(key) and identical(@stored(first.key), some(first.value))
-  }
-
-  claim every other: List<u8> {
-    if key.bytes.is_prefix_of(other) and @stored(other) is not none {
-      result is some(first) and not (other.is_prefix_of(first.key) and other.size < first.key.size)
-    }
-  }
-
-  first = @first_from(key)
-  if first is some(entry) and entry.key.starts_with(key) { entry } else { none }
-}
-
-// The first setting whose key doesn't sort before this one.
-fn PathMap.first_from(self, key: Text) -> read sorted.Entry<Text, Setting<V>>? {
-  from self
-  claim @is_first_from(key, result)
-
-  @settings.iter().at_least(key).first()
-}
-
 // What's set on this very path, even if a pin overrules it.
 pub fn PathMap.setting_at(self, path: TreePath) -> read Setting<V>? {
   from self
@@ -189,62 +82,6 @@ pub fn PathMap.entries(self) -> List<Entry<V>> {
   listed
 }
 
-// Gives the path a value, which the paths beneath it inherit.
-pub fn PathMap.set(edit self, path: TreePath, take value: V) -> ignorable Report<V> {
-  claim @is_edit_of(old self, path, :value(old value)) and @is_reported_by(result, old self)
-  claim @is_limited_to(result, old self, path)
-
-  @put(path, :value(value))
-}
-
-// Stops the path, and those beneath it, from inheriting anything but a pin from above.
-pub fn PathMap.block(edit self, path: TreePath) -> ignorable Report<V> {
-  claim @is_edit_of(old self, path, :barrier) and @is_reported_by(result, old self)
-  claim @is_limited_to(result, old self, path)
-
-  @put(path, :barrier)
-}
-
-// Gives the path a value that overrules the settings beneath it. They're kept, and apply again once
-// the pin is cleared or replaced.
-pub fn PathMap.pin(edit self, path: TreePath, take value: V) -> ignorable Report<V> {
-  claim @is_edit_of(old self, path, :pin(old value)) and @is_reported_by(result, old self)
-  claim @is_limited_to(result, old self, path)
-
-  @put(path, :pin(value))
-}
-
-// Removes the path's own setting, if it has one.
-pub fn PathMap.clear(edit self, path: TreePath) -> ignorable Report<V> {
-  claim @is_edit_of(old self, path, none) and @is_reported_by(result, old self)
-  claim @is_limited_to(result, old self, path)
-
-  @put(path, none)
-}
-
-// Replaces the path's own setting, or removes it if given none, and reports the paths whose values
-// changed. It visits each setting beneath the path.
-pub fn PathMap.put(edit self, path: TreePath, take setting: Setting<V>?) -> ignorable Report<V> {
-  claim @is_edit_of(old self, path, old setting) and @is_reported_by(result, old self)
-  claim @is_limited_to(result, old self, path)
-
-  outline = @outline(path)
-  replaced = @store(path, setting)
-  proof @outline_shows_edit(old self, outline)
-
-  // The path's new setting is the first candidate, and its old one is the last.
-  var candidates = @candidates(outline)
-  candidates.push(replaced)
-  before = deciders(outline, candidates, top: candidates.size - 1)
-  after = deciders(outline, candidates, top: 0)
-  proof @deciders_show_edit(old self, outline, candidates, before, after)
-
-  report = reports.compare(outline, candidates.map(candidate => candidate?.given()), before, after)
-  proof @covering_is_enough(old self, report)
-  proof @report_is_limited(old self, outline, candidates, before, after, report)
-  report
-}
-
 // Replaces the path's own setting with no report, and returns the one that it had.
 fn PathMap.store(edit self, path: TreePath, take setting: Setting<V>?) -> ignorable Setting<V>? {
   claim @differs_only_at(old self, path.key) and identical(@stored(path.key), old setting)
@@ -253,54 +90,6 @@ fn PathMap.store(edit self, path: TreePath, take setting: Setting<V>?) -> ignora
   match take setting {
     some(given) => @settings.put(path.key, given)
     none => @settings.remove(path.key)
-  }
-}
-
-// The path has the given setting, and every other path has the one that it had.
-pub spec fn PathMap.is_edit_of(
-  self,
-  was: PathMap<V>,
-  path: TreePath,
-  setting: Setting<V>?,
-) -> Bool {
-  identical(@setting_at(path), setting) and every other: TreePath {
-    other == path or identical(@setting_at(other), was.setting_at(other))
-  }
-}
-
-// The report covers exactly the paths whose values changed, once each, and says what each change
-// was. It's empty just when none did.
-pub spec fn PathMap.is_reported_by(self, report: Report<V>, was: PathMap<V>) -> Bool {
-  opaque
-  report.is_empty() == (every path: TreePath { not report.covers(path) })
-    and report.is_well_formed()
-    and report.is_concise()
-    and report.has_no_overlap()
-    and every path: TreePath {
-      (if report.covers(path) {
-        @get(path) != was.get(path)
-      } else {
-        is_same(@get(path), was.get(path))
-      })
-        and every subtree in report.subtrees {
-          if subtree.covers(path) {
-            is_same(subtree.before, was.get(path)) and is_same(subtree.after, @get(path))
-          }
-        }
-    }
-}
-
-// The report only covers paths that the edited setting decides, or used to. That doesn't go by
-// `==`, so it's also true of a value that doesn't equal itself.
-pub spec fn PathMap.is_limited_to(
-  self,
-  report: Report<V>,
-  was: PathMap<V>,
-  edited: TreePath,
-) -> Bool {
-  opaque
-  every path: TreePath {
-    if report.covers(path) { @decides(edited, path) or was.decides(edited, path) }
   }
 }
 

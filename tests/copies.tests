@@ -109,11 +109,13 @@ const readme: [u8] = embed "../README.md"
 const inherited_source: [u8] = embed "../inherited.stet"
 const batches_source: [u8] = embed "../batches.stet"
 const reports_source: [u8] = embed "../reports.stet"
+const map_sources = embed "../map/"
 
 // The name of each public method of a type that holds values.
 fn public_calls() -> List<Text> {
-  source = concat([inherited_source, batches_source, reports_source]).utf8_lossy()
-  source.lines().filter_map(line => {
+  var source = concat([inherited_source, batches_source, reports_source])
+  for (_, part) in map_sources { source.extend(part) }
+  source.utf8_lossy().lines().filter_map(line => {
     signature = try (try line.strip_prefix("pub fn ")).cut('.').1
     "{signature.cut('(').0}"
   })
@@ -164,6 +166,7 @@ fn copies_a_value(call: Str) -> Bool {
 test "README.md lists just the calls that copy a value" {
   calls = public_calls()
   expect calls.has("get") and calls.has("apply") and calls.has("covers")
+  expect calls.size == 19  // There would be fewer if one moved to a file that isn't read.
   expect calls.filter(call => copies_a_value(call)) == calls.filter(call => is_listed(call))
 }
 
