@@ -246,13 +246,6 @@ pub spec fn Step.path(self) -> TreePath {
   }
 }
 
-// The root, and each path that has a setting in either map.
-fn PathMap.joint_outline(self, other: PathMap<V>) -> Outline {
-  claim result.paths[0] == TreePath.root() and @is_listed_in(result) and other.is_listed_in(result)
-
-  @outline(TreePath.root()).union(other.outline(TreePath.root()))
-}
-
 // Takes the steps until one is refused, with no report.
 fn PathMap.run(edit self, take steps: List<Step<V>>) fails Refusal {
   claim if succeeds { (old self).accepts(old steps, end: (old steps).size) }
