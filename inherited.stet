@@ -7,10 +7,13 @@
 // proved.stet has that line instead.
 pub module
 
-part batches
+part map/batches
+part map/differences
 part map/edits
 part map/lookups
 part map/outlining
+part map/sketches
+part map/steps
 part map/tidying
 part proofs/comparisons
 part proofs/edits

@@ -107,13 +107,12 @@ test "a report shares a value that's Frozen, however many subtrees have it" {
 
 const readme: [u8] = embed "../README.md"
 const inherited_source: [u8] = embed "../inherited.stet"
-const batches_source: [u8] = embed "../batches.stet"
 const reports_source: [u8] = embed "../reports.stet"
 const map_sources = embed "../map/"
 
 // The name of each public method of a type that holds values.
 fn public_calls() -> List<Text> {
-  var source = concat([inherited_source, batches_source, reports_source])
+  var source = concat([inherited_source, reports_source])
   for (_, part) in map_sources { source.extend(part) }
   source.utf8_lossy().lines().filter_map(line => {
     signature = try (try line.strip_prefix("pub fn ")).cut('.').1
