@@ -21,6 +21,13 @@ part proofs/lookups
 part proofs/sketches
 part proofs/steps
 part proofs/tidying
+part specs/batches
+part specs/differences
+part specs/edits
+part specs/keys
+part specs/lookups
+part specs/reports
+part specs/tidying
 
 import sorted { SortedMap }
 

@@ -37,10 +37,3 @@ pub fn PathMap.differences(self, other: PathMap<V>) -> List<Step<V>> {
   proof outlines.sorting_gives_tree_order(steps.map(step => step.path()))
   steps
 }
-
-// The step is a set, block, pin or clear that gives its path the other's setting, which differs.
-pub spec fn PathMap.is_difference(self, step: Step<V>, other: PathMap<V>) -> Bool {
-  step is not :remove(_) | :move(_, _)
-    and identical(step.written(), other.setting_at(step.path()))
-    and @setting_at(step.path()) != other.setting_at(step.path())
-}

@@ -57,51 +57,3 @@ pub fn PathMap.put(edit self, path: TreePath, take setting: Setting<V>?) -> igno
   proof @report_is_limited(old self, outline, candidates, before, after, report)
   report
 }
-
-// The path has the given setting, and every other path has the one that it had.
-pub spec fn PathMap.is_edit_of(
-  self,
-  was: PathMap<V>,
-  path: TreePath,
-  setting: Setting<V>?,
-) -> Bool {
-  identical(@setting_at(path), setting) and every other: TreePath {
-    other == path or identical(@setting_at(other), was.setting_at(other))
-  }
-}
-
-// The report covers exactly the paths whose values changed, once each, and says what each change
-// was. It's empty just when none did.
-pub spec fn PathMap.is_reported_by(self, report: Report<V>, was: PathMap<V>) -> Bool {
-  opaque
-  report.is_empty() == (every path: TreePath { not report.covers(path) })
-    and report.is_well_formed()
-    and report.is_concise()
-    and report.has_no_overlap()
-    and every path: TreePath {
-      (if report.covers(path) {
-        @get(path) != was.get(path)
-      } else {
-        is_same(@get(path), was.get(path))
-      })
-        and every subtree in report.subtrees {
-          if subtree.covers(path) {
-            is_same(subtree.before, was.get(path)) and is_same(subtree.after, @get(path))
-          }
-        }
-    }
-}
-
-// The report only covers paths that the edited setting decides, or used to. That doesn't go by
-// `==`, so it's also true of a value that doesn't equal itself.
-pub spec fn PathMap.is_limited_to(
-  self,
-  report: Report<V>,
-  was: PathMap<V>,
-  edited: TreePath,
-) -> Bool {
-  opaque
-  every path: TreePath {
-    if report.covers(path) { @decides(edited, path) or was.decides(edited, path) }
-  }
-}

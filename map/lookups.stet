@@ -97,16 +97,3 @@ fn PathMap.first_from(self, key: Text) -> read sorted.Entry<Text, Setting<V>>? {
 
   @settings.iter().at_least(key).first()
 }
-
-// The shallowest pin wins, and otherwise the nearest setting decides.
-pub spec fn PathMap.decides(self, source: TreePath, path: TreePath) -> Bool {
-  source.contains(path) and @setting_at(source) is some(setting) and every other: TreePath {
-    if other.contains(path) and @setting_at(other) is some(rival) {
-      if rival is :pin(_) {
-        setting is :pin(_) and source.contains(other)
-      } else {
-        setting is :pin(_) or other.contains(source)
-      }
-    }
-  }
-}

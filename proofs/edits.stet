@@ -274,10 +274,6 @@ proof fn PathMap.follows_nearest(self, outline: Outline, path: TreePath) {
   if outline.nearest(path) is some(at) { @inherits(outline.paths[at].key, path.key) }
 }
 
-spec fn PathMap.differs_only_at(self, was: PathMap<V>, edited: [u8]) -> Bool {
-  every key: List<u8> { key == edited or identical(@stored(key), was.stored(key)) }
-}
-
 proof fn PathMap.edit_stays_beneath(self, was: PathMap<V>, edited: [u8], key: [u8]) {
   require @differs_only_at(was, edited), key.size <= 1 << 48
   claim edited.is_prefix_of(key) or identical(@ruling(key), was.ruling(key))

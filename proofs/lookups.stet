@@ -1,40 +1,6 @@
-// Describes a lookup one byte of the key at a time, which suits proofs by induction.
+// Facts about the setting that decides a key, which the proofs of every job use.
 
 part of inherited
-
-// The setting that has this key. Most runs of bytes aren't a key at all.
-spec fn PathMap.stored(self, key: [u8]) -> Setting<V>? {
-  claim if result is not none { paths.is_key(key) }
-
-  if key.size <= 1 << 48 and is_utf8(key) { @settings.value_of(key) } else { none }
-}
-
-// The setting that decides a key's value.
-spec fn PathMap.ruling(self, key: [u8]) -> Setting<V>? {
-  if key.is_empty() { return none }
-  above = @ruling(key[..key.size - 1])
-  if above is some(:pin(_)) or @stored(key) is none { above } else { @stored(key) }
-}
-
-// The size of that setting's key, or 0 if there's none.
-spec fn PathMap.source_size(self, key: [u8]) -> Int {
-  claim 0 <= result <= key.size
-
-  if key.is_empty() { return 0 }
-  above = key[..key.size - 1]
-  if @ruling(above) is some(:pin(_)) or @stored(key) is none {
-    @source_size(above)
-  } else {
-    key.size
-  }
-}
-
-spec fn PathMap.value_of(self, key: [u8]) -> V? {
-  match @ruling(key) {
-    some(:value(value) | :pin(value)) => value
-    some(:barrier) | none => none
-  }
-}
 
 proof fn PathMap.pin_reaches(self, above: [u8], key: [u8]) {
   require above.is_prefix_of(key), @ruling(above) is some(:pin(_))

@@ -2,10 +2,6 @@
 
 part of inherited
 
-spec fn is_within(tops: [TreePath], key: [u8]) -> Bool {
-  any top in tops { top.key.bytes.is_prefix_of(key) }
-}
-
 // The step can't read or change a setting that's outside the tops.
 spec fn Step.stays_within(self, tops: [TreePath]) -> Bool {
   match self {
@@ -14,10 +10,6 @@ spec fn Step.stays_within(self, tops: [TreePath]) -> Bool {
     :move(source, destination) =>
       source == destination or is_within(tops, source.key) and is_within(tops, destination.key)
   }
-}
-
-spec fn has_key(listed: [TreePath], key: [u8]) -> Bool {
-  any path in listed { path.key.bytes == key }
 }
 
 // The scope has each setting within the top, and the one that the top would inherit.
