@@ -16,10 +16,15 @@ part map/sketches
 part map/steps
 part map/tidying
 part proofs/comparisons
+part proofs/differences
 part proofs/edits
 part proofs/lookups
+part proofs/outlining
+part proofs/replacing
+part proofs/reports
 part proofs/sketches
 part proofs/steps
+part proofs/storage
 part proofs/tidying
 part specs/batches
 part specs/differences

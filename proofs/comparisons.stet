@@ -148,16 +148,6 @@ proof fn PathMap.sketches_give_report(
   @covering_is_enough(was, report)
 }
 
-proof fn PathMap.decider_has_size(self, source: TreePath, path: TreePath) {
-  require @decides(source, path)
-  claim @source_size(path.key) == source.key.size
-
-  @source_decides(path.key)
-  size = @source_size(path.key)
-  decider = TreePath.of_key(path.key[..size])
-  prove decider.contains(path) and @setting_at(decider) is not none
-}
-
 // An untouched setting keeps its number, so the paths that it decides keep theirs.
 proof fn PathMap.sketches_spare_untouched(
   self,

@@ -2,6 +2,24 @@
 
 part of inherited
 
+// With no setting in between, a key is decided as the one above it is.
+proof fn PathMap.inherits(self, above: [u8], key: [u8]) {
+  require above.is_prefix_of(key)
+  require every size in above.size + 1..=key.size { @stored(key[..size]) is none }
+  claim identical(@ruling(key), @ruling(above)) and @source_size(key) == @source_size(above)
+
+  if above.size < key.size { @inherits(above, key[..key.size - 1]) }
+}
+
+proof fn PathMap.inherits_from_parent(self, path: TreePath) {
+  spec above = path.key.bytes[..path.key.size - 1]
+  claim match path.parent() {
+    some(parent) => identical(@ruling(above), @ruling(parent.key))
+      and @source_size(above) == @source_size(parent.key)
+    none => @ruling(above) is none and @source_size(above) == 0
+  }
+}
+
 proof fn PathMap.pin_reaches(self, above: [u8], key: [u8]) {
   require above.is_prefix_of(key), @ruling(above) is some(:pin(_))
   claim identical(@ruling(key), @ruling(above)) and @source_size(key) == @source_size(above)
@@ -21,6 +39,13 @@ proof fn PathMap.source_decides(self, key: [u8]) {
   if not key.is_empty() { @source_decides(key[..key.size - 1]) }
 }
 
+proof fn PathMap.source_is_not_overruled(self, key: [u8]) {
+  spec source = @source_size(key)
+  claim source == 0 or @ruling(key[..source - 1]) is not some(:pin(_))
+
+  if not key.is_empty() { @source_is_not_overruled(key[..key.size - 1]) }
+}
+
 proof fn PathMap.decides_by_size(self, source: TreePath, path: TreePath) {
   claim if source.contains(path) and @source_size(path.key) == source.key.size {
     @decides(source, path)
@@ -29,36 +54,12 @@ proof fn PathMap.decides_by_size(self, source: TreePath, path: TreePath) {
   @source_decides(path.key)
 }
 
-spec fn PathMap.is_first_from(self, key: [u8], first: sorted.Entry<Text, Setting<V>>?) -> Bool {
-  (if first is some(entry) {
-    not entry.key.bytes.less(key) and identical(@stored(entry.key), some(entry.value))
-  })
-    and every other in @settings.entries() {
-      other.key.bytes.less(key) or first is some(entry) and not other.key.bytes.less(entry.key)
-    }
-}
+proof fn PathMap.decider_has_size(self, source: TreePath, path: TreePath) {
+  require @decides(source, path)
+  claim @source_size(path.key) == source.key.size
 
-// A copy of the sorted map's entries has each setting once, in the tree's order.
-proof fn PathMap.lists_every_setting(self, listed: [Entry<V>]) {
-  spec all = @settings.entries()
-
-  require listed.size == all.size
-  require every at in 0..all.size {
-    listed[at].path.key == all[at].key and identical(listed[at].setting, all[at].value)
-  }
-
-  claim every entry in listed { identical(@stored(entry.path.key), some(entry.setting)) }
-  claim every path: TreePath {
-    if @stored(path.key) is not none { listed.any(entry => entry.path == path) }
-  }
-
-  claim paths.is_in_tree_order(listed.map(entry => entry.path))
-
-  keys_sort_paths(all, listed.map(entry => entry.path))
-}
-
-proof fn keys_sort_paths<T: Any>(all: [sorted.Entry<Text, T>], listed: [TreePath]) {
-  require sorted.is_ascending(all), listed.size == all.size
-  require every at in 0..all.size { listed[at].key == all[at].key }
-  claim outlines.is_ascending(listed)
+  @source_decides(path.key)
+  size = @source_size(path.key)
+  decider = TreePath.of_key(path.key[..size])
+  prove decider.contains(path) and @setting_at(decider) is not none
 }

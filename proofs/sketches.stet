@@ -200,13 +200,6 @@ proof fn PathMap.sketch_refuses_alike(
   }
 }
 
-proof fn PathMap.untouched_is_kept(self, steps: [Step<V>], key: [u8]) {
-  require leaves_alone(steps, key)
-  claim identical(@setting_after(steps, key), @stored(key))
-
-  if steps.size > 0 { @untouched_is_kept(steps[..steps.size - 1], key) }
-}
-
 // Outside the tops, a key is decided as it was.
 proof fn PathMap.batch_stays_within(
   self,

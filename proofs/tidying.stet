@@ -144,15 +144,6 @@ proof fn PathMap.spared_setting_agrees(self, was: PathMap<V>, sparing: [TreePath
   }
 }
 
-proof fn PathMap.inherits_from_parent(self, path: TreePath) {
-  spec above = path.key.bytes[..path.key.size - 1]
-  claim match path.parent() {
-    some(parent) => identical(@ruling(above), @ruling(parent.key))
-      and @source_size(above) == @source_size(parent.key)
-    none => @ruling(above) is none and @source_size(above) == 0
-  }
-}
-
 proof fn PathMap.tidying_is_right(self, was: PathMap<V>, sparing: [TreePath]) {
   require @is_tidied_from(was, sparing)
   claim every path: TreePath { is_same(@value_of(path.key), was.value_of(path.key)) } by {
@@ -206,13 +197,6 @@ proof fn PathMap.kept_setting_decides(self, was: PathMap<V>, sparing: [TreePath]
   } by {
     was.source_is_not_overruled(below.key)
   }
-}
-
-proof fn PathMap.source_is_not_overruled(self, key: [u8]) {
-  spec source = @source_size(key)
-  claim source == 0 or @ruling(key[..source - 1]) is not some(:pin(_))
-
-  if not key.is_empty() { @source_is_not_overruled(key[..key.size - 1]) }
 }
 
 proof fn PathMap.relied_on_pin_holds_back(
