@@ -140,30 +140,6 @@ internal fn Outline.within(self, tops: [TreePath]) -> List<Bool> {
   found
 }
 
-// The positions from `start` up to `end`, which is left out.
-internal data Span { start: Size, end: Size }
-
-// Where the paths that are on or beneath the top are, in a sorted list.
-internal fn span(sorted: [TreePath], top: TreePath) -> Span {
-  proved require is_sorted(sorted)
-  claim result.start <= result.end <= sorted.size
-  claim every at, path in sorted { top.contains(path) == (result.start <= at < result.end) }
-
-  Span {
-    start: position_of(sorted, top),
-    end: sorted.partition_point(path => path < top or top.contains(path)),
-  }
-}
-
-// Where the path first comes in a sorted list, or would.
-internal fn position_of(sorted: [TreePath], path: TreePath) -> Size {
-  proved require is_sorted(sorted)
-  claim result <= sorted.size and every at, other in sorted { (other < path) == (at < result) }
-  claim if sorted.has(path) { result < sorted.size and sorted[result] == path }
-
-  sorted.partition_point(other => other < path)
-}
-
 // The position of the nearest listed path that contains this one.
 internal spec fn Outline.nearest(self, path: TreePath) -> Int? {
   @nearest_before(@paths.size, path)
@@ -201,13 +177,6 @@ spec fn is_parent(paths: [TreePath], at: Int, parent: Size?) -> Bool {
 internal spec fn is_ascending(paths: [TreePath]) -> Bool {
   every later in 0..paths.size {
     every at in 0..later { paths[at].key < paths[later].key }
-  }
-}
-
-// Unlike `is_ascending`, this allows repeats.
-internal spec fn is_sorted(paths: [TreePath]) -> Bool {
-  every later in 0..paths.size {
-    every at in 0..later { not paths[later].key < paths[at].key }
   }
 }
 

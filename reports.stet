@@ -20,6 +20,9 @@ pub fn Report.covers(self, path: TreePath) -> Bool {
   @subtrees.any(subtree => subtree.covers(path))
 }
 
+// Whether the edit left every path's value as it was.
+pub fn Report.is_empty(self) -> Bool { @subtrees.is_empty() }
+
 // What `covers` says of each path. They may be in any order, and may repeat. They're sorted once,
 // and then each root and exception is found among them by binary search.
 pub fn Report.covers_each(self, paths: [TreePath]) -> List<Bool> {
@@ -40,7 +43,7 @@ pub fn Report.covers_each(self, paths: [TreePath]) -> List<Bool> {
     invariant answers.size == at and every done in 0..at { answers[done] == @covers(paths[done]) }
 
     prove sorted.has(path)
-    answers.push(covered[outlines.position_of(sorted, path)])
+    answers.push(covered[position_of(sorted, path)])
   }
 
   answers
@@ -49,12 +52,12 @@ pub fn Report.covers_each(self, paths: [TreePath]) -> List<Bool> {
 // Marks the paths that this subtree covers, and jumps over those in its exceptions. So if a
 // report's subtrees don't overlap, each path is only visited once, however they're nested.
 fn Subtree.mark(self, sorted: [TreePath], edit covered: List<Bool>) {
-  proved require outlines.is_sorted(sorted) and covered.size == sorted.size
+  proved require is_sorted(sorted) and covered.size == sorted.size
   claim covered.size == sorted.size
     and every at, path in sorted { covered[at] == ((old covered)[at] or @covers(path)) }
 
-  whole = outlines.span(sorted, @root)
-  gaps = @exceptions.map(exception => outlines.span(sorted, exception)).sorted_by(gap => gap.start)
+  whole = span(sorted, @root)
+  gaps = @exceptions.map(exception => span(sorted, exception)).sorted_by(gap => gap.start)
   var next = whole.start
   prove every at, path in sorted {
     @exceptions.any(exception => exception.contains(path))
@@ -76,8 +79,36 @@ fn Subtree.mark(self, sorted: [TreePath], edit covered: List<Bool>) {
   if next < whole.end { covered[next..whole.end].fill(true) }
 }
 
-// Whether the edit left every path's value as it was.
-pub fn Report.is_empty(self) -> Bool { @subtrees.is_empty() }
+// The positions from `start` up to `end`, which is left out.
+data Span { start: Size, end: Size }
+
+// Where the paths that are on or beneath the top are, in a sorted list.
+fn span(sorted: [TreePath], top: TreePath) -> Span {
+  proved require is_sorted(sorted)
+  claim result.start <= result.end <= sorted.size
+  claim every at, path in sorted { top.contains(path) == (result.start <= at < result.end) }
+
+  Span {
+    start: position_of(sorted, top),
+    end: sorted.partition_point(path => path < top or top.contains(path)),
+  }
+}
+
+// Where the path first comes in a sorted list, or would.
+fn position_of(sorted: [TreePath], path: TreePath) -> Size {
+  proved require is_sorted(sorted)
+  claim result <= sorted.size and every at, other in sorted { (other < path) == (at < result) }
+  claim if sorted.has(path) { result < sorted.size and sorted[result] == path }
+
+  sorted.partition_point(other => other < path)
+}
+
+// Unlike `outlines.is_ascending`, this allows repeats.
+spec fn is_sorted(paths: [TreePath]) -> Bool {
+  every later in 0..paths.size {
+    every at in 0..later { not paths[later].key < paths[at].key }
+  }
+}
 
 pub spec fn Report.has_no_overlap(self) -> Bool {
   every path: TreePath {
