@@ -1,4 +1,4 @@
-// Finds the setting that decides one path.
+// Finds one path's decider, which is the setting that decides its value.
 
 part of inherited
 
@@ -7,7 +7,7 @@ pub fn PathMap.get(self, path: TreePath) -> read V? {
   from self
   claim identical(result, @value_of(path.key))
 
-  (try @decision(path)).setting.given()
+  (try @decider(path)).setting.given()
 }
 
 // The setting that decides the path's value, and where it is. It's none if nothing is set on the
@@ -26,27 +26,28 @@ pub fn PathMap.lookup(self, path: TreePath) -> Entry<V>? {
     some(:barrier) | none => @get(path) is none
   }
 
-  proof @source_decides(path.key)
-  found = try @decision(path)
+  proof @decider_wins(path.key)
+  found = try @decider(path)
   Entry { path: TreePath.of_key(path.key[..found.key_size]), setting: found.setting }
 }
 
-// A deciding setting. Its key is the first `key_size` bytes of the key that was looked up.
-data Decision<V> { key_size: Size, setting: read Setting<V> }
+// The setting that decides a path. Its key is the first `key_size` bytes of the key that was looked
+// up.
+data Decider<V> { key_size: Size, setting: read Setting<V> }
 
 // A search takes time in proportion to its key's size, so searching at every level of a deep path
 // would take quadratic time. This skips the levels that the last search showed to have no setting.
-fn PathMap.decision(self, path: TreePath) -> Decision<V>? {
+fn PathMap.decider(self, path: TreePath) -> Decider<V>? {
   from self
-  claim identical(result?.setting, @ruling(path.key))
-  claim (result?.key_size else 0) == @source_size(path.key)
+  claim identical(result?.setting, @decider_of(path.key))
+  claim (result?.key_size else 0) == @decider_key_size(path.key)
 
-  var nearest: Decision<V>? = none
+  var nearest: Decider<V>? = none
   var key = ""       // This grows in place, since a search by a slice would copy it at every level.
   var next_size = 0  // There's no other setting on the way down until the key has this size.
   for at, byte in path.key.bytes {
     invariant key.size <= at and key.bytes == path.key.bytes[..key.size]
-    invariant identical(nearest?.setting, @ruling(path.key.bytes[..at]))
+    invariant identical(nearest?.setting, @decider_of(path.key.bytes[..at]))
       and nearest?.setting is not some(:pin(_))
     invariant next_size <= path.key.size
       and every size in at + 1..next_size { @stored(path.key.bytes[..size]) is none }
@@ -63,7 +64,7 @@ fn PathMap.decision(self, path: TreePath) -> Decision<V>? {
       continue
     }
 
-    nearest = Decision { key_size: key.size, setting: first.value }
+    nearest = Decider { key_size: key.size, setting: first.value }
     if first.value is :pin(_) {
       proof @pin_reaches(key, path.key)
       break

@@ -38,7 +38,7 @@ fn PathMap.candidates(self, outline: Outline) -> List<read Setting<V>?> {
   top = outline.paths[0]
   proof @inherits_from_parent(top)
   var found = outline.paths.map(path => @setting_at(path))
-  found.push(if top.parent() is some(parent) { @decision(parent)?.setting } else { none })
+  found.push(if top.parent() is some(parent) { @decider(parent)?.setting } else { none })
   found
 }
 

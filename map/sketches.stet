@@ -45,7 +45,7 @@ fn PathMap.scope(self, tops: [TreePath]) -> List<TreePath> {
 
   var found = List<TreePath>()
   for top in tops {
-    if @source_above(top) is some(source) { found.push(source) }
+    if @decider_path_above(top) is some(decider) { found.push(decider) }
     found.extend(@outline(top).paths)
   }
 
@@ -53,14 +53,18 @@ fn PathMap.scope(self, tops: [TreePath]) -> List<TreePath> {
 }
 
 // The path whose setting this one would inherit. Unlike `lookup`, this doesn't copy its value.
-fn PathMap.source_above(self, path: TreePath) -> TreePath? {
-  spec size = @source_size(path.key.bytes[..path.key.size - 1])
-  claim if result is some(source) { source.key.bytes == path.key.bytes[..size] } else { size == 0 }
+fn PathMap.decider_path_above(self, path: TreePath) -> TreePath? {
+  spec size = @decider_key_size(path.key.bytes[..path.key.size - 1])
+  claim if result is some(decider) {
+    decider.key.bytes == path.key.bytes[..size]
+  } else {
+    size == 0
+  }
 
   proof @inherits_from_parent(path)
   parent = try path.parent()
-  proof @source_decides(parent.key)
-  TreePath.of_key(parent.key[..(try @decision(parent)).key_size])
+  proof @decider_wins(parent.key)
+  TreePath.of_key(parent.key[..(try @decider(parent)).key_size])
 }
 
 // A map of these paths' settings, with each one's position in place of its value.
@@ -110,7 +114,7 @@ fn numbers_along(outline: Outline, drawn: PathMap<Size>, no_value: Size) -> List
   candidates = drawn.candidates(outline)
   found = deciders(outline, candidates, top: 0)
   prove every at in 0..found.size {
-    candidates[found[at]] == drawn.ruling(outline.paths[at].key)
+    candidates[found[at]] == drawn.decider_of(outline.paths[at].key)
   } by {
     drawn.decider_is_right(outline, candidates, 0, found, at)
   }

@@ -59,7 +59,7 @@ proof fn outline_gives_numbers(
   require every at in 0..numbers.size { numbers[at] == number_of(drawn, outline.paths[at], count) }
 
   claim every at in 0..numbers.size { numbers[at] < count } by {
-    drawn.source_decides(outline.paths[at].key)
+    drawn.decider_wins(outline.paths[at].key)
   }
 
   claim every path: TreePath {
@@ -165,19 +165,21 @@ proof fn PathMap.sketches_spare_untouched(
   require are_mirrored(steps, numbered, tops, values), after.is_result_of(before, numbered)
   claim @spares_untouched(report, was, steps)
 
-  prove every source: TreePath {
+  prove every decider: TreePath {
     every path: TreePath {
-      if leaves_alone(steps, source.key) and was.decides(source, path) and @decides(source, path) {
+      if leaves_alone(steps, decider.key)
+          and was.decides(decider, path)
+          and @decides(decider, path) {
         not report.covers(path)
       }
     }
   } by {
-    before.untouched_is_kept(numbered, source.key)
-    was.decider_has_size(source, path)
-    @decider_has_size(source, path)
+    before.untouched_is_kept(numbered, decider.key)
+    was.decider_has_size(decider, path)
+    @decider_has_size(decider, path)
     was.sketch_decides_alike(before, tops, values, path.key)
     @sketch_decides_alike(after, tops, values, path.key)
-    before.source_decides(path.key)
-    after.source_decides(path.key)
+    before.decider_wins(path.key)
+    after.decider_wins(path.key)
   }
 }

@@ -32,8 +32,8 @@ proof fn PathMap.deciders_show_edit(
 ) {
   require @has_deciders(was, outline, candidates, before, after)
   claim every at in 0..outline.paths.size {
-    identical(candidates[before[at]], was.ruling(outline.paths[at].key))
-      and identical(candidates[after[at]], @ruling(outline.paths[at].key))
+    identical(candidates[before[at]], was.decider_of(outline.paths[at].key))
+      and identical(candidates[after[at]], @decider_of(outline.paths[at].key))
   } by {
     was.decider_is_right(outline, candidates, outline.paths.size + 1, before, at)
     @decider_is_right(outline, candidates, 0, after, at)
@@ -106,7 +106,7 @@ proof fn PathMap.report_is_limited(
 
 proof fn PathMap.edit_stays_beneath(self, was: PathMap<V>, edited: [u8], key: [u8]) {
   require @differs_only_at(was, edited), key.size <= 1 << 48
-  claim edited.is_prefix_of(key) or identical(@ruling(key), was.ruling(key))
+  claim edited.is_prefix_of(key) or identical(@decider_of(key), was.decider_of(key))
 
   if not key.is_empty() { @edit_stays_beneath(was, edited, key[..key.size - 1]) }
 }
@@ -117,7 +117,7 @@ proof fn PathMap.outline_shows_edit(self, was: PathMap<V>, outline: Outline) {
 
   spec top = outline.paths[0].key.bytes
   claim @is_outlined_by(outline)
-  claim identical(@ruling(top[..top.size - 1]), was.ruling(top[..top.size - 1]))
+  claim identical(@decider_of(top[..top.size - 1]), was.decider_of(top[..top.size - 1]))
 
   claim every path: TreePath {
     match outline.nearest(path) {

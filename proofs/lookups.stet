@@ -6,7 +6,8 @@ part of inherited
 proof fn PathMap.inherits(self, above: [u8], key: [u8]) {
   require above.is_prefix_of(key)
   require every size in above.size + 1..=key.size { @stored(key[..size]) is none }
-  claim identical(@ruling(key), @ruling(above)) and @source_size(key) == @source_size(above)
+  claim identical(@decider_of(key), @decider_of(above))
+    and @decider_key_size(key) == @decider_key_size(above)
 
   if above.size < key.size { @inherits(above, key[..key.size - 1]) }
 }
@@ -14,52 +15,54 @@ proof fn PathMap.inherits(self, above: [u8], key: [u8]) {
 proof fn PathMap.inherits_from_parent(self, path: TreePath) {
   spec above = path.key.bytes[..path.key.size - 1]
   claim match path.parent() {
-    some(parent) => identical(@ruling(above), @ruling(parent.key))
-      and @source_size(above) == @source_size(parent.key)
-    none => @ruling(above) is none and @source_size(above) == 0
+    some(parent) => identical(@decider_of(above), @decider_of(parent.key))
+      and @decider_key_size(above) == @decider_key_size(parent.key)
+    none => @decider_of(above) is none and @decider_key_size(above) == 0
   }
 }
 
 proof fn PathMap.pin_reaches(self, above: [u8], key: [u8]) {
-  require above.is_prefix_of(key), @ruling(above) is some(:pin(_))
-  claim identical(@ruling(key), @ruling(above)) and @source_size(key) == @source_size(above)
+  require above.is_prefix_of(key), @decider_of(above) is some(:pin(_))
+  claim identical(@decider_of(key), @decider_of(above))
+    and @decider_key_size(key) == @decider_key_size(above)
 
   if above.size < key.size { @pin_reaches(above, key[..key.size - 1]) }
 }
 
-// There's no pin above the source, and unless it's a pin, there's no setting between it and the
+// There's no pin above the decider, and unless it's a pin, there's no setting between it and the
 // key.
-proof fn PathMap.source_decides(self, key: [u8]) {
-  spec source = @source_size(key)
-  claim identical(@ruling(key), @stored(key[..source])) and (@ruling(key) is none) == (source == 0)
-  claim every size in 0..source { @stored(key[..size]) is not some(:pin(_)) }
-  claim @ruling(key) is some(:pin(_))
-    or every size in source + 1..=key.size { @stored(key[..size]) is none }
+proof fn PathMap.decider_wins(self, key: [u8]) {
+  spec end = @decider_key_size(key)
+  claim identical(@decider_of(key), @stored(key[..end]))
+    and (@decider_of(key) is none) == (end == 0)
+  claim every size in 0..end { @stored(key[..size]) is not some(:pin(_)) }
+  claim @decider_of(key) is some(:pin(_))
+    or every size in end + 1..=key.size { @stored(key[..size]) is none }
 
-  if not key.is_empty() { @source_decides(key[..key.size - 1]) }
+  if not key.is_empty() { @decider_wins(key[..key.size - 1]) }
 }
 
-proof fn PathMap.source_is_not_overruled(self, key: [u8]) {
-  spec source = @source_size(key)
-  claim source == 0 or @ruling(key[..source - 1]) is not some(:pin(_))
+proof fn PathMap.decider_is_not_overruled(self, key: [u8]) {
+  spec end = @decider_key_size(key)
+  claim end == 0 or @decider_of(key[..end - 1]) is not some(:pin(_))
 
-  if not key.is_empty() { @source_is_not_overruled(key[..key.size - 1]) }
+  if not key.is_empty() { @decider_is_not_overruled(key[..key.size - 1]) }
 }
 
-proof fn PathMap.decides_by_size(self, source: TreePath, path: TreePath) {
-  claim if source.contains(path) and @source_size(path.key) == source.key.size {
-    @decides(source, path)
+proof fn PathMap.decides_by_size(self, decider: TreePath, path: TreePath) {
+  claim if decider.contains(path) and @decider_key_size(path.key) == decider.key.size {
+    @decides(decider, path)
   }
 
-  @source_decides(path.key)
+  @decider_wins(path.key)
 }
 
-proof fn PathMap.decider_has_size(self, source: TreePath, path: TreePath) {
-  require @decides(source, path)
-  claim @source_size(path.key) == source.key.size
+proof fn PathMap.decider_has_size(self, decider: TreePath, path: TreePath) {
+  require @decides(decider, path)
+  claim @decider_key_size(path.key) == decider.key.size
 
-  @source_decides(path.key)
-  size = @source_size(path.key)
-  decider = TreePath.of_key(path.key[..size])
-  prove decider.contains(path) and @setting_at(decider) is not none
+  @decider_wins(path.key)
+  size = @decider_key_size(path.key)
+  found = TreePath.of_key(path.key[..size])
+  prove found.contains(path) and @setting_at(found) is not none
 }

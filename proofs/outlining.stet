@@ -63,8 +63,8 @@ proof fn PathMap.follows_parent(self, outline: Outline, at: Int) {
 
   spec key = outline.paths[at].key.bytes
   claim if outline.parents[at] is some(parent) {
-    identical(@ruling(key[..key.size - 1]), @ruling(outline.paths[parent].key))
-      and @source_size(key[..key.size - 1]) == @source_size(outline.paths[parent].key)
+    identical(@decider_of(key[..key.size - 1]), @decider_of(outline.paths[parent].key))
+      and @decider_key_size(key[..key.size - 1]) == @decider_key_size(outline.paths[parent].key)
   }
 
   if outline.parents[at] is some(parent) {
@@ -77,8 +77,8 @@ proof fn PathMap.follows_parent(self, outline: Outline, at: Int) {
 proof fn PathMap.follows_nearest(self, outline: Outline, path: TreePath) {
   require @is_listed_in(outline)
   claim if outline.nearest(path) is some(at) {
-    identical(@ruling(path.key), @ruling(outline.paths[at].key))
-      and @source_size(path.key) == @source_size(outline.paths[at].key)
+    identical(@decider_of(path.key), @decider_of(outline.paths[at].key))
+      and @decider_key_size(path.key) == @decider_key_size(outline.paths[at].key)
   }
 
   if outline.nearest(path) is some(at) { @inherits(outline.paths[at].key, path.key) }
@@ -95,7 +95,7 @@ spec fn PathMap.has_candidates(
   0 <= top < candidates.size
     and outline.paths.size < candidates.size
     and identical(candidates[top], @stored(key))
-    and identical(candidates[outline.paths.size], @ruling(key[..key.size - 1]))
+    and identical(candidates[outline.paths.size], @decider_of(key[..key.size - 1]))
     and every at in 1..outline.paths.size {
       identical(candidates[at], @stored(outline.paths[at].key))
     }
@@ -130,9 +130,9 @@ proof fn PathMap.decider_is_right(
   require @is_listed_in(outline), @has_candidates(outline, candidates, top)
   require are_deciders(outline, candidates, top, found), 0 <= at < found.size
   require top == 0 or top > outline.paths.size
-  claim identical(candidates[found[at]], @ruling(outline.paths[at].key))
+  claim identical(candidates[found[at]], @decider_of(outline.paths[at].key))
   claim if found[at] == top {
-    @source_size(outline.paths[at].key) == outline.paths[0].key.size
+    @decider_key_size(outline.paths[at].key) == outline.paths[0].key.size
   }
 
   decreases at

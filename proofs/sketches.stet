@@ -14,7 +14,7 @@ spec fn Step.stays_within(self, tops: [TreePath]) -> Bool {
 
 // The scope has each setting within the top, and the one that the top would inherit.
 spec fn PathMap.is_in_scope(self, top: TreePath, scope: [TreePath]) -> Bool {
-  size = @source_size(top.key.bytes[..top.key.size - 1])
+  size = @decider_key_size(top.key.bytes[..top.key.size - 1])
   (size == 0 or has_key(scope, top.key.bytes[..size])) and every key: List<u8> {
     if top.key.bytes.is_prefix_of(key) and @stored(key) is not none { has_key(scope, key) }
   }
@@ -46,8 +46,8 @@ spec fn stands_for<V>(drawn: Setting<Size>?, real: Setting<V>?, values: [read V?
 }
 
 spec fn PathMap.is_decided_like(self, drawn: PathMap<Size>, values: [read V?], key: [u8]) -> Bool {
-  stands_for(drawn.ruling(key), @ruling(key), values)
-    and drawn.source_size(key) == @source_size(key)
+  stands_for(drawn.decider_of(key), @decider_of(key), values)
+    and drawn.decider_key_size(key) == @decider_key_size(key)
 }
 
 // Each of the sketch's settings stands for the map's.
@@ -60,8 +60,8 @@ spec fn PathMap.has_part(self, drawn: PathMap<Size>, values: [read V?]) -> Bool 
 // A key is decided alike in any part of a map that has its deciding setting.
 proof fn PathMap.decider_is_enough(self, drawn: PathMap<Size>, values: [read V?], key: [u8]) {
   require @has_part(drawn, values), key.size <= 1 << 48
-  claim if drawn.ruling(key) is some(:pin(_)) { @ruling(key) is some(:pin(_)) }
-  claim if @source_size(key) == 0 or drawn.stored(key[..@source_size(key)]) is not none {
+  claim if drawn.decider_of(key) is some(:pin(_)) { @decider_of(key) is some(:pin(_)) }
+  claim if @decider_key_size(key) == 0 or drawn.stored(key[..@decider_key_size(key)]) is not none {
     @is_decided_like(drawn, values, key)
   }
 
@@ -107,7 +107,7 @@ proof fn PathMap.scope_gives_sketch(
     @is_decided_like(drawn, values, top.key.bytes[..top.key.size - 1])
   } by {
     above = top.key.bytes[..top.key.size - 1]
-    @source_decides(above)
+    @decider_wins(above)
     @decider_is_enough(drawn, values, above)
   }
 }
@@ -212,7 +212,8 @@ proof fn PathMap.batch_stays_within(
     (every step in steps { step.stays_within(tops) }),
     key.size <= 1 << 48
   require not is_within(tops, key)
-  claim identical(@ruling(key), was.ruling(key)) and @source_size(key) == was.source_size(key)
+  claim identical(@decider_of(key), was.decider_of(key))
+    and @decider_key_size(key) == was.decider_key_size(key)
 
   was.untouched_is_kept(steps, key)
   if not key.is_empty() { @batch_stays_within(was, steps, tops, key[..key.size - 1]) }
@@ -228,7 +229,8 @@ spec fn PathMap.is_same_outside(
 ) -> Bool {
   every key: List<u8> {
     is_within(tops, key)
-      or identical(@ruling(key), was.ruling(key)) and after.ruling(key) == before.ruling(key)
+      or identical(@decider_of(key), was.decider_of(key))
+        and after.decider_of(key) == before.decider_of(key)
   }
 }
 
@@ -255,7 +257,8 @@ proof fn PathMap.sketch_is_kept(
 
   prove every key: List<u8> {
     is_within(tops, key)
-      or identical(@ruling(key), was.ruling(key)) and after.ruling(key) == before.ruling(key)
+      or identical(@decider_of(key), was.decider_of(key))
+        and after.decider_of(key) == before.decider_of(key)
   } by {
     if not is_within(tops, key) {
       @batch_stays_within(was, steps, tops, key)

@@ -5,7 +5,7 @@ part of inherited
 // The key is beneath a pin, or has the same value as the path above it.
 spec fn PathMap.is_needless(self, key: [u8]) -> Bool {
   key.is_empty()
-    or @ruling(key[..key.size - 1]) is some(:pin(_))
+    or @decider_of(key[..key.size - 1]) is some(:pin(_))
     or @value_of(key) == @value_of(key[..key.size - 1])
 }
 
@@ -20,14 +20,14 @@ spec fn PathMap.has_spared_pin(self, key: [u8], sparing: [TreePath]) -> Bool {
 spec fn PathMap.would_resurface(self, key: [u8], sparing: [TreePath]) -> Bool {
   @stored(key) is some(setting)
     and is_within(sparing, key)
-    and @ruling(key[..key.size - 1]) is some(:pin(_))
+    and @decider_of(key[..key.size - 1]) is some(:pin(_))
     and not @has_spared_pin(key[..key.size - 1], sparing)
     and setting.given() != @value_of(key)
 }
 
 // The key has the pin that decides such a setting's path.
 spec fn PathMap.is_relied_on(self, key: [u8], below: [u8], sparing: [TreePath]) -> Bool {
-  @would_resurface(below, sparing) and key == below[..@source_size(below)]
+  @would_resurface(below, sparing) and key == below[..@decider_key_size(below)]
 }
 
 spec fn PathMap.is_removable(self, key: [u8], sparing: [TreePath]) -> Bool {
@@ -77,10 +77,10 @@ proof fn PathMap.decider_is_overruling_pin(
   require 0 <= at < found.size
 
   spec key = outline.paths[at].key.bytes
-  claim identical(candidates[found[at]], @ruling(key))
-  claim (found[at] < at) == (@ruling(key[..key.size - 1]) is some(:pin(_)))
-  claim if @ruling(key) is not none {
-    found[at] <= at and outline.paths[found[at]].key.bytes == key[..@source_size(key)]
+  claim identical(candidates[found[at]], @decider_of(key))
+  claim (found[at] < at) == (@decider_of(key[..key.size - 1]) is some(:pin(_)))
+  claim if @decider_of(key) is not none {
+    found[at] <= at and outline.paths[found[at]].key.bytes == key[..@decider_key_size(key)]
   }
 
   decreases at
@@ -103,7 +103,7 @@ spec fn PathMap.is_tidied_from(self, was: PathMap<V>, sparing: [TreePath]) -> Bo
 
 proof fn PathMap.no_pin_is_added(self, was: PathMap<V>, sparing: [TreePath], key: [u8]) {
   require @is_tidied_from(was, sparing), key.size <= 1 << 48
-  claim if @ruling(key) is some(:pin(_)) { was.ruling(key) is some(:pin(_)) }
+  claim if @decider_of(key) is some(:pin(_)) { was.decider_of(key) is some(:pin(_)) }
 
   if not key.is_empty() { @no_pin_is_added(was, sparing, key[..key.size - 1]) }
 }
@@ -131,15 +131,15 @@ proof fn PathMap.spared_setting_agrees(self, was: PathMap<V>, sparing: [TreePath
   require @is_tidied_from(was, sparing)
 
   claim if is_spared(path, sparing)
-      and was.ruling(above) is some(:pin(_))
-      and @ruling(above) is not some(:pin(_)) {
+      and was.decider_of(above) is some(:pin(_))
+      and @decider_of(above) is not some(:pin(_)) {
     @stored(path.key) is none or @value_of(path.key) == was.value_of(path.key)
   }
 
-  @source_decides(above)
+  @decider_wins(above)
   if was.would_resurface(path.key, sparing) {
-    pin = above[..was.source_size(above)]
-    was.source_decides(above)
+    pin = above[..was.decider_key_size(above)]
+    was.decider_wins(above)
     prove was.is_relied_on(pin, path.key, sparing)
   }
 }
@@ -188,14 +188,14 @@ proof fn PathMap.kept_setting_decides(self, was: PathMap<V>, sparing: [TreePath]
   require @is_tidied_from(was, sparing)
 
   claim if @stored(path.key) is not none and not is_spared(path, sparing) {
-    @ruling(above) is not some(:pin(_)) and was.ruling(above) is not some(:pin(_))
+    @decider_of(above) is not some(:pin(_)) and was.decider_of(above) is not some(:pin(_))
   }
 
   @no_pin_is_added(was, sparing, above)
   prove every below: TreePath {
-    if was.is_relied_on(path.key, below.key, sparing) { was.ruling(above) is not some(:pin(_)) }
+    if was.is_relied_on(path.key, below.key, sparing) { was.decider_of(above) is not some(:pin(_)) }
   } by {
-    was.source_is_not_overruled(below.key)
+    was.decider_is_not_overruled(below.key)
   }
 }
 
@@ -209,7 +209,7 @@ proof fn PathMap.relied_on_pin_holds_back(
   require @is_tidied_from(was, sparing), was.is_relied_on(pin.key, below.key, sparing)
   claim @holds_back(pin, below)
 
-  was.source_decides(below.key)
+  was.decider_wins(below.key)
   prove every above: TreePath {
     if above.contains(below) and above != below and @stored(above.key) is some(:pin(_)) {
       above == pin
@@ -256,15 +256,15 @@ proof fn PathMap.held_back_takes_over(self, was: PathMap<V>, pin: TreePath, belo
 
   require @differs_only_at(was, pin.key), @stored(pin.key) is none, was.holds_back(pin, below)
 
-  claim identical(@ruling(below.key), was.stored(below.key))
-  claim identical(was.ruling(below.key), was.stored(pin.key))
+  claim identical(@decider_of(below.key), was.stored(below.key))
+  claim identical(was.decider_of(below.key), was.stored(pin.key))
 
-  was.source_decides(above)
-  @source_decides(above)
+  was.decider_wins(above)
+  @decider_wins(above)
 
   // Any pin that's still above it would have been a second one.
-  if @ruling(above) is some(:pin(_)) {
-    other = TreePath.of_key(above[..@source_size(above)])
+  if @decider_of(above) is some(:pin(_)) {
+    other = TreePath.of_key(above[..@decider_key_size(above)])
     prove other.contains(below) and other != below and was.setting_at(other) is some(:pin(_))
   }
 }

@@ -93,9 +93,11 @@ pub spec fn PathMap.spares_untouched(
   steps: [Step<V>],
 ) -> Bool {
   opaque
-  every source: TreePath {
+  every decider: TreePath {
     every path: TreePath {
-      if leaves_alone(steps, source.key) and was.decides(source, path) and @decides(source, path) {
+      if leaves_alone(steps, decider.key)
+          and was.decides(decider, path)
+          and @decides(decider, path) {
         not report.covers(path)
       }
     }

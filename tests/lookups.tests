@@ -56,6 +56,6 @@ fn check_lookups(edits: [Edit]) {
   (map, plain) = build(edits)
   for names in probes(edits) {
     expect map.get(path_of(names)) == plain.value(names)
-    expect map.lookup(path_of(names))?.path == plain.source(names).map(source => path_of(source))
+    expect map.lookup(path_of(names))?.path == plain.decider(names).map(decider => path_of(decider))
   }
 }

@@ -54,7 +54,7 @@ fn Model.move(edit self, source: [Text], destination: [Text]) {
 pub fn Model.action_at(self, names: [Text]) -> Action { @actions.get(names) else :clear }
 
 // "The shallowest pin wins, and otherwise the nearest setting or barrier decides."
-pub fn Model.source(self, names: [Text]) -> List<Text>? {
+pub fn Model.decider(self, names: [Text]) -> List<Text>? {
   for depth in 0..=names.size {
     if @action_at(names[..depth]) is :pin(_) { return names[..depth] }
   }
@@ -67,7 +67,7 @@ pub fn Model.source(self, names: [Text]) -> List<Text>? {
 }
 
 pub fn Model.value(self, names: [Text]) -> Color? {
-  match @action_at(try @source(names)) {
+  match @action_at(try @decider(names)) {
     :set(color) | :pin(color) => color
     :block | :clear => none
   }
