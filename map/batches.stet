@@ -40,7 +40,7 @@ pub fn PathMap.apply(edit self, take steps: List<Step<V>>) -> ignorable Report<V
     @is_result_of(old self, old steps) and @is_reported_by(result, old self)
   }
 
-  claim if succeeds { @spares_untouched(result, old self, old steps) }
+  claim if succeeds { @omits_untouched(result, old self, old steps) }
   claim if succeeds { identical(result, (old self).preview(old steps)) }
 
   report = @preview(steps)  // This finds any refusal before the first change.
@@ -55,7 +55,7 @@ pub fn PathMap.preview(self, steps: [Step<V>]) -> Report<V> fails Refusal {
   claim if succeeds {
     every applied: PathMap<V> {
       if applied.is_result_of(self, steps) {
-        applied.is_reported_by(result, self) and applied.spares_untouched(result, self, steps)
+        applied.is_reported_by(result, self) and applied.omits_untouched(result, self, steps)
       }
     }
   }
@@ -84,12 +84,12 @@ pub fn PathMap.preview(self, steps: [Step<V>]) -> Report<V> fails Refusal {
   report = compare_sketches(before, after, values)
   prove every applied: PathMap<V> {
     if applied.is_result_of(self, steps) {
-      applied.is_reported_by(report, self) and applied.spares_untouched(report, self, steps)
+      applied.is_reported_by(report, self) and applied.omits_untouched(report, self, steps)
     }
   } by {
     applied.sketch_is_kept(self, before, after, tops, values, steps, trial)
     applied.sketches_give_report(self, before, after, tops, values, report)
-    applied.sketches_spare_untouched(self, before, after, tops, values, steps, trial, report)
+    applied.sketches_omit_untouched(self, before, after, tops, values, steps, trial, report)
   }
 
   report

@@ -149,7 +149,7 @@ proof fn PathMap.sketches_give_report(
 }
 
 // An untouched setting keeps its number, so the paths that it decides keep theirs.
-proof fn PathMap.sketches_spare_untouched(
+proof fn PathMap.sketches_omit_untouched(
   self,
   was: PathMap<V>,
   before: PathMap<Size>,
@@ -163,7 +163,7 @@ proof fn PathMap.sketches_spare_untouched(
   require was.is_sketched_by(before, tops, values), @is_sketched_by(after, tops, values)
   require @is_same_outside(was, before, after, tops), is_comparison(report, before, after, values)
   require are_mirrored(steps, numbered, tops, values), after.is_result_of(before, numbered)
-  claim @spares_untouched(report, was, steps)
+  claim @omits_untouched(report, was, steps)
 
   prove every decider: TreePath {
     every path: TreePath {

@@ -86,7 +86,7 @@ spec fn PathMap.reason_to_refuse(self, steps: [Step<V>], at: Int) -> RefusalReas
 
 // The report leaves out each path that the same untouched setting decides before and after. That
 // doesn't go by `==`, so it's also true of a value that doesn't equal itself.
-pub spec fn PathMap.spares_untouched(
+pub spec fn PathMap.omits_untouched(
   self,
   report: Report<V>,
   was: PathMap<V>,
