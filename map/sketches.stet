@@ -54,7 +54,7 @@ fn PathMap.scope(self, tops: [TreePath]) -> List<TreePath> {
 
 // The path whose setting this one would inherit. Unlike `lookup`, this doesn't copy its value.
 fn PathMap.decider_path_above(self, path: TreePath) -> TreePath? {
-  spec size = @decider_key_size(path.key.bytes[..path.key.size - 1])
+  spec size = @decider_key_size(just_above(path.key))
   claim if result is some(decider) {
     decider.key.bytes == path.key.bytes[..size]
   } else {

@@ -105,10 +105,10 @@ proof fn PathMap.report_is_limited(
 }
 
 proof fn PathMap.edit_stays_beneath(self, was: PathMap<V>, edited: [u8], key: [u8]) {
-  require @differs_only_at(was, edited), key.size <= 1 << 48
+  require @differs_only_at(was, edited), key.size <= max_key_size
   claim edited.is_prefix_of(key) or identical(@decider_of(key), was.decider_of(key))
 
-  if not key.is_empty() { @edit_stays_beneath(was, edited, key[..key.size - 1]) }
+  if not key.is_empty() { @edit_stays_beneath(was, edited, just_above(key)) }
 }
 
 // After an edit of its top, an outline's paths stand for all those that could have changed.
@@ -117,7 +117,7 @@ proof fn PathMap.outline_shows_edit(self, was: PathMap<V>, outline: Outline) {
 
   spec top = outline.paths[0].key.bytes
   claim @is_outlined_by(outline)
-  claim identical(@decider_of(top[..top.size - 1]), was.decider_of(top[..top.size - 1]))
+  claim identical(@decider_of(just_above(top)), was.decider_of(just_above(top)))
 
   claim every path: TreePath {
     match outline.nearest(path) {

@@ -9,16 +9,19 @@ proof fn PathMap.inherits(self, above: [u8], key: [u8]) {
   claim identical(@decider_of(key), @decider_of(above))
     and @decider_key_size(key) == @decider_key_size(above)
 
-  if above.size < key.size { @inherits(above, key[..key.size - 1]) }
+  if above.size < key.size { @inherits(above, just_above(key)) }
 }
 
 proof fn PathMap.inherits_from_parent(self, path: TreePath) {
-  spec above = path.key.bytes[..path.key.size - 1]
+  spec above = just_above(path.key)
   claim match path.parent() {
     some(parent) => identical(@decider_of(above), @decider_of(parent.key))
       and @decider_key_size(above) == @decider_key_size(parent.key)
     none => @decider_of(above) is none and @decider_key_size(above) == 0
   }
+
+  // The root has an empty run of bytes above it, and no other key ends after the parent's.
+  @inherits(if path.parent() is some(parent) { parent.key.bytes } else { [] }, above)
 }
 
 proof fn PathMap.pin_reaches(self, above: [u8], key: [u8]) {
@@ -26,7 +29,7 @@ proof fn PathMap.pin_reaches(self, above: [u8], key: [u8]) {
   claim identical(@decider_of(key), @decider_of(above))
     and @decider_key_size(key) == @decider_key_size(above)
 
-  if above.size < key.size { @pin_reaches(above, key[..key.size - 1]) }
+  if above.size < key.size { @pin_reaches(above, just_above(key)) }
 }
 
 // There's no pin above the decider, and unless it's a pin, there's no setting between it and the
@@ -39,14 +42,14 @@ proof fn PathMap.decider_wins(self, key: [u8]) {
   claim @decider_of(key) is some(:pin(_))
     or every size in end + 1..=key.size { @stored(key[..size]) is none }
 
-  if not key.is_empty() { @decider_wins(key[..key.size - 1]) }
+  if not key.is_empty() { @decider_wins(just_above(key)) }
 }
 
 proof fn PathMap.decider_is_not_overruled(self, key: [u8]) {
   spec end = @decider_key_size(key)
-  claim end == 0 or @decider_of(key[..end - 1]) is not some(:pin(_))
+  claim end == 0 or @decider_of(just_above(key[..end])) is not some(:pin(_))
 
-  if not key.is_empty() { @decider_is_not_overruled(key[..key.size - 1]) }
+  if not key.is_empty() { @decider_is_not_overruled(just_above(key)) }
 }
 
 proof fn PathMap.decides_by_size(self, decider: TreePath, path: TreePath) {

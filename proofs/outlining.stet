@@ -63,13 +63,13 @@ proof fn PathMap.follows_parent(self, outline: Outline, at: Int) {
 
   spec key = outline.paths[at].key.bytes
   claim if outline.parents[at] is some(parent) {
-    identical(@decider_of(key[..key.size - 1]), @decider_of(outline.paths[parent].key))
-      and @decider_key_size(key[..key.size - 1]) == @decider_key_size(outline.paths[parent].key)
+    identical(@decider_of(just_above(key)), @decider_of(outline.paths[parent].key))
+      and @decider_key_size(just_above(key)) == @decider_key_size(outline.paths[parent].key)
   }
 
   if outline.parents[at] is some(parent) {
     above = outline.paths[parent].key.bytes
-    @inherits(above, key[..key.size - 1])
+    @inherits(above, just_above(key))
   }
 }
 
@@ -95,7 +95,7 @@ spec fn PathMap.has_candidates(
   0 <= top < candidates.size
     and outline.paths.size < candidates.size
     and identical(candidates[top], @stored(key))
-    and identical(candidates[outline.paths.size], @decider_of(key[..key.size - 1]))
+    and identical(candidates[outline.paths.size], @decider_of(just_above(key)))
     and every at in 1..outline.paths.size {
       identical(candidates[at], @stored(outline.paths[at].key))
     }

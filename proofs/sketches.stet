@@ -14,7 +14,7 @@ spec fn Step.stays_within(self, tops: [TreePath]) -> Bool {
 
 // The scope has each setting within the top, and the one that the top would inherit.
 spec fn PathMap.is_in_scope(self, top: TreePath, scope: [TreePath]) -> Bool {
-  size = @decider_key_size(top.key.bytes[..top.key.size - 1])
+  size = @decider_key_size(just_above(top.key))
   (size == 0 or has_key(scope, top.key.bytes[..size])) and every key: List<u8> {
     if top.key.bytes.is_prefix_of(key) and @stored(key) is not none { has_key(scope, key) }
   }
@@ -59,14 +59,14 @@ spec fn PathMap.has_part(self, drawn: PathMap<Size>, values: [read V?]) -> Bool 
 
 // A key is decided alike in any part of a map that has its deciding setting.
 proof fn PathMap.decider_is_enough(self, drawn: PathMap<Size>, values: [read V?], key: [u8]) {
-  require @has_part(drawn, values), key.size <= 1 << 48
+  require @has_part(drawn, values), key.size <= max_key_size
   claim if drawn.decider_of(key) is some(:pin(_)) { @decider_of(key) is some(:pin(_)) }
   claim if @decider_key_size(key) == 0 or drawn.stored(key[..@decider_key_size(key)]) is not none {
     @is_decided_like(drawn, values, key)
   }
 
   if not key.is_empty() {
-    above = key[..key.size - 1]
+    above = just_above(key)
     @decider_is_enough(drawn, values, above)
   }
 }
@@ -82,7 +82,7 @@ spec fn PathMap.is_sketched_by(
     if is_within(tops, key) { stands_for(drawn.stored(key), @stored(key), values) }
   })
     and every top in tops {
-      above = top.key.bytes[..top.key.size - 1]
+      above = just_above(top.key)
       is_within(tops, above) or @is_decided_like(drawn, values, above)
     }
 }
@@ -103,10 +103,8 @@ proof fn PathMap.scope_gives_sketch(
 
   claim @is_sketched_by(drawn, tops, values) and has_numbers_below(drawn, values.size)
 
-  prove every top in tops {
-    @is_decided_like(drawn, values, top.key.bytes[..top.key.size - 1])
-  } by {
-    above = top.key.bytes[..top.key.size - 1]
+  prove every top in tops { @is_decided_like(drawn, values, just_above(top.key)) } by {
+    above = just_above(top.key)
     @decider_wins(above)
     @decider_is_enough(drawn, values, above)
   }
@@ -119,11 +117,11 @@ proof fn PathMap.sketch_decides_alike(
   values: [read V?],
   key: [u8],
 ) {
-  require @is_sketched_by(drawn, tops, values), key.size <= 1 << 48
+  require @is_sketched_by(drawn, tops, values), key.size <= max_key_size
   claim if is_within(tops, key) { @is_decided_like(drawn, values, key) }
 
   if not key.is_empty() {
-    above = key[..key.size - 1]
+    above = just_above(key)
     @sketch_decides_alike(drawn, tops, values, above)
   }
 }
@@ -210,13 +208,13 @@ proof fn PathMap.batch_stays_within(
 ) {
   require @is_result_of(was, steps),
     (every step in steps { step.stays_within(tops) }),
-    key.size <= 1 << 48
+    key.size <= max_key_size
   require not is_within(tops, key)
   claim identical(@decider_of(key), was.decider_of(key))
     and @decider_key_size(key) == was.decider_key_size(key)
 
   was.untouched_is_kept(steps, key)
-  if not key.is_empty() { @batch_stays_within(was, steps, tops, key[..key.size - 1]) }
+  if not key.is_empty() { @batch_stays_within(was, steps, tops, just_above(key)) }
 }
 
 // Outside the tops, nothing has changed in the map or in its sketch.
@@ -267,10 +265,10 @@ proof fn PathMap.sketch_is_kept(
   }
 
   prove every top in tops {
-    above = top.key.bytes[..top.key.size - 1]
+    above = just_above(top.key)
     is_within(tops, above) or @is_decided_like(after, values, above)
   } by {
-    outside = top.key.bytes[..top.key.size - 1]
+    outside = just_above(top.key)
     if not is_within(tops, outside) {
       @batch_stays_within(was, steps, tops, outside)
       after.batch_stays_within(before, numbered, tops, outside)

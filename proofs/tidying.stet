@@ -5,8 +5,8 @@ part of inherited
 // The key is beneath a pin, or has the same value as the path above it.
 spec fn PathMap.is_needless(self, key: [u8]) -> Bool {
   key.is_empty()
-    or @decider_of(key[..key.size - 1]) is some(:pin(_))
-    or @value_of(key) == @value_of(key[..key.size - 1])
+    or @decider_of(just_above(key)) is some(:pin(_))
+    or @value_of(key) == @value_of(just_above(key))
 }
 
 // There's a spared pin on the key or above it.
@@ -20,8 +20,8 @@ spec fn PathMap.has_spared_pin(self, key: [u8], sparing: [TreePath]) -> Bool {
 spec fn PathMap.would_resurface(self, key: [u8], sparing: [TreePath]) -> Bool {
   @stored(key) is some(setting)
     and is_within(sparing, key)
-    and @decider_of(key[..key.size - 1]) is some(:pin(_))
-    and not @has_spared_pin(key[..key.size - 1], sparing)
+    and @decider_of(just_above(key)) is some(:pin(_))
+    and not @has_spared_pin(just_above(key), sparing)
     and setting.given() != @value_of(key)
 }
 
@@ -57,10 +57,10 @@ proof fn PathMap.spared_pin_follows_parent(self, outline: Outline, sparing: [Tre
   require @is_listed_in(outline), outline.paths[0] == TreePath.root(), 0 <= at < outline.paths.size
 
   spec key = outline.paths[at].key.bytes
-  claim @has_spared_pin(key[..key.size - 1], sparing)
+  claim @has_spared_pin(just_above(key), sparing)
     == (outline.parents[at] is some(parent) and @has_spared_pin(outline.paths[parent].key, sparing))
   claim @has_spared_pin(key, sparing)
-    == (@has_spared_pin(key[..key.size - 1], sparing)
+    == (@has_spared_pin(just_above(key), sparing)
       or is_within(sparing, key) and @stored(key) is some(:pin(_)))
 }
 
@@ -78,7 +78,7 @@ proof fn PathMap.decider_is_overruling_pin(
 
   spec key = outline.paths[at].key.bytes
   claim identical(candidates[found[at]], @decider_of(key))
-  claim (found[at] < at) == (@decider_of(key[..key.size - 1]) is some(:pin(_)))
+  claim (found[at] < at) == (@decider_of(just_above(key)) is some(:pin(_)))
   claim if @decider_of(key) is not none {
     found[at] <= at and outline.paths[found[at]].key.bytes == key[..@decider_key_size(key)]
   }
@@ -102,21 +102,21 @@ spec fn PathMap.is_tidied_from(self, was: PathMap<V>, sparing: [TreePath]) -> Bo
 }
 
 proof fn PathMap.no_pin_is_added(self, was: PathMap<V>, sparing: [TreePath], key: [u8]) {
-  require @is_tidied_from(was, sparing), key.size <= 1 << 48
+  require @is_tidied_from(was, sparing), key.size <= max_key_size
   claim if @decider_of(key) is some(:pin(_)) { was.decider_of(key) is some(:pin(_)) }
 
-  if not key.is_empty() { @no_pin_is_added(was, sparing, key[..key.size - 1]) }
+  if not key.is_empty() { @no_pin_is_added(was, sparing, just_above(key)) }
 }
 
 // No pin is added, so a setting that's kept still decides its own key if it did before. One that
 // only does now is spared, and gives the value that the key had, or its pin would have been kept.
 proof fn PathMap.value_is_kept(self, was: PathMap<V>, sparing: [TreePath], key: [u8]) {
-  require @is_tidied_from(was, sparing), key.size <= 1 << 48
+  require @is_tidied_from(was, sparing), key.size <= max_key_size
   claim is_same(@value_of(key), was.value_of(key))
 
   if not key.is_empty() {
-    @value_is_kept(was, sparing, key[..key.size - 1])
-    @no_pin_is_added(was, sparing, key[..key.size - 1])
+    @value_is_kept(was, sparing, just_above(key))
+    @no_pin_is_added(was, sparing, just_above(key))
     if @stored(key) is not none {
       @kept_setting_decides(was, sparing, TreePath.of_key(key))
       @spared_setting_agrees(was, sparing, TreePath.of_key(key))
@@ -126,7 +126,7 @@ proof fn PathMap.value_is_kept(self, was: PathMap<V>, sparing: [TreePath], key: 
 
 // A spared setting that's no longer overruled gives the value that its path had.
 proof fn PathMap.spared_setting_agrees(self, was: PathMap<V>, sparing: [TreePath], path: TreePath) {
-  spec above = path.key.bytes[..path.key.size - 1]
+  spec above = just_above(path.key)
 
   require @is_tidied_from(was, sparing)
 
@@ -159,16 +159,8 @@ proof fn PathMap.tidying_is_right(self, was: PathMap<V>, sparing: [TreePath]) {
       }
     }
   } by {
-    @value_is_kept(was, sparing, path.key.bytes[..path.key.size - 1])
+    @kept_setting_matters(was, sparing, path)
     @inherits_from_parent(path)
-    @kept_setting_decides(was, sparing, path)
-    prove every below: TreePath {
-      if was.is_relied_on(path.key, below.key, sparing) {
-        is_spared(below, sparing) and @holds_back(path, below)
-      }
-    } by {
-      @relied_on_pin_holds_back(was, sparing, path, below)
-    }
   }
 
   claim every path: TreePath {
@@ -181,9 +173,32 @@ proof fn PathMap.tidying_is_right(self, was: PathMap<V>, sparing: [TreePath]) {
   }
 }
 
+// A setting that's kept and isn't spared changes its path's value, or holds back a spared one.
+proof fn PathMap.kept_setting_matters(self, was: PathMap<V>, sparing: [TreePath], path: TreePath) {
+  spec above = just_above(path.key)
+
+  require @is_tidied_from(was, sparing)
+
+  claim if @stored(path.key) is not none and not is_spared(path, sparing) {
+    @value_of(path.key) != @value_of(above)
+      or any below: TreePath { is_spared(below, sparing) and @holds_back(path, below) }
+  }
+
+  @value_is_kept(was, sparing, above)
+  @value_is_kept(was, sparing, path.key)
+  prove was.is_needless(path.key) or @value_of(path.key) != @value_of(above)
+  prove every below: TreePath {
+    if was.is_relied_on(path.key, below.key, sparing) {
+      is_spared(below, sparing) and @holds_back(path, below)
+    }
+  } by {
+    @relied_on_pin_holds_back(was, sparing, path, below)
+  }
+}
+
 // A setting that's kept and isn't spared has no pin above it, and had none before.
 proof fn PathMap.kept_setting_decides(self, was: PathMap<V>, sparing: [TreePath], path: TreePath) {
-  spec above = path.key.bytes[..path.key.size - 1]
+  spec above = just_above(path.key)
 
   require @is_tidied_from(was, sparing)
 
@@ -215,9 +230,13 @@ proof fn PathMap.relied_on_pin_holds_back(
       above == pin
     }
   } by {
+    // It can't be spared, or it would shield the setting below.
+    prove above.key.size < below.key.size
+    prove just_above(below.key)[..above.key.size] == above.key.bytes
+    prove not is_spared(above, sparing)
     @kept_setting_decides(was, sparing, above)
     if above.contains(below) and pin.key.size < above.key.size {
-      was.pin_reaches(pin.key, above.key.bytes[..above.key.size - 1])
+      was.pin_reaches(pin.key, just_above(above.key))
     }
   }
 }
@@ -247,12 +266,12 @@ internal proof fn PathMap.clearing_shows(self, was: PathMap<V>, path: TreePath) 
     }
   }
 
-  @edit_stays_beneath(was, path.key, path.key.bytes[..path.key.size - 1])
+  @edit_stays_beneath(was, path.key, just_above(path.key))
   was.inherits_from_parent(path)
 }
 
 proof fn PathMap.held_back_takes_over(self, was: PathMap<V>, pin: TreePath, below: TreePath) {
-  spec above = below.key.bytes[..below.key.size - 1]
+  spec above = just_above(below.key)
 
   require @differs_only_at(was, pin.key), @stored(pin.key) is none, was.holds_back(pin, below)
 
@@ -260,6 +279,7 @@ proof fn PathMap.held_back_takes_over(self, was: PathMap<V>, pin: TreePath, belo
   claim identical(was.decider_of(below.key), was.stored(pin.key))
 
   was.decider_wins(above)
+  was.pin_reaches(pin.key, below.key)
   @decider_wins(above)
 
   // Any pin that's still above it would have been a second one.

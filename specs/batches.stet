@@ -9,7 +9,7 @@ pub spec fn PathMap.is_result_of(self, was: PathMap<V>, steps: [Step<V>]) -> Boo
 
 // The setting that a key would have if the steps were taken one at a time.
 spec fn PathMap.setting_after(self, steps: [Step<V>], key: [u8]) -> Setting<V>? {
-  if key.size > 1 << 48 { return none }  // No text is this long.
+  if key.size > max_key_size { return none }
   last = steps.last() else return @stored(key)
   match last.origin(key) {
     some(origin) => @setting_after(steps[..steps.size - 1], origin)

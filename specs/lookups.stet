@@ -20,7 +20,7 @@ pub spec fn PathMap.decides(self, decider: TreePath, path: TreePath) -> Bool {
 // The setting that decides a key's value.
 spec fn PathMap.decider_of(self, key: [u8]) -> Setting<V>? {
   if key.is_empty() { return none }
-  above = @decider_of(key[..key.size - 1])
+  above = @decider_of(just_above(key))
   if above is some(:pin(_)) or @stored(key) is none { above } else { @stored(key) }
 }
 
@@ -29,7 +29,7 @@ spec fn PathMap.decider_key_size(self, key: [u8]) -> Int {
   claim 0 <= result <= key.size
 
   if key.is_empty() { return 0 }
-  above = key[..key.size - 1]
+  above = just_above(key)
   if @decider_of(above) is some(:pin(_)) or @stored(key) is none {
     @decider_key_size(above)
   } else {
