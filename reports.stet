@@ -1,4 +1,4 @@
-// Describes the paths whose values an edit changed, as subtrees with exceptions.
+// Describes the paths whose values an edit or a batch changed, as subtrees with exceptions.
 
 import ./outlines { Outline }
 import ./paths { TreePath }
@@ -11,16 +11,18 @@ pub fn Subtree.covers(self, path: TreePath) -> Bool {
   @root.contains(path) and not @exceptions.any(exception => exception.contains(path))
 }
 
-// The subtrees don't overlap, though one may be inside another's exception. They're sorted by root.
+// In a report that a map returns, the subtrees are sorted by root and don't overlap, though one may
+// be inside another's exception. A caller can also build a report by hand, with any subtrees in any
+// order, so the methods here rely on neither.
 pub data Report<V> { subtrees: List<Subtree<V>> }
 
-// Whether the edit changed this path's value. This reads the whole report, so use `covers_each` to
-// ask about many paths.
+// Whether this path's value changed. This reads the whole report, so use `covers_each` to ask about
+// many paths.
 pub fn Report.covers(self, path: TreePath) -> Bool {
   @subtrees.any(subtree => subtree.covers(path))
 }
 
-// Whether the edit left every path's value as it was.
+// Whether there are no subtrees. For a report that a map returns, that means that no value changed.
 pub fn Report.is_empty(self) -> Bool { @subtrees.is_empty() }
 
 // What `covers` says of each path. They may be in any order, and may repeat. They're sorted once,
@@ -152,9 +154,9 @@ pub spec fn Subtree.could_join(self, inner: Subtree<V>) -> Bool {
 // This is `==`, except that a NaN is also the same as itself.
 pub spec fn is_same<V: Exact + Equal>(a: V?, b: V?) -> Bool { a == b or identical(a, b) }
 
-// Compares the values that the outline's paths had before an edit and after it, which are given as
-// positions in `values`. A path that isn't listed is taken to have the values of the nearest listed
-// one above it.
+// Compares the values that the outline's paths had before an edit or a batch and after it, which
+// are given as positions in `values`. A path that isn't listed is taken to have the values of the
+// nearest listed one above it.
 internal fn compare<V: Equal + Copy + Owned>(
   outline: Outline,
   values: [read V?],
