@@ -140,6 +140,21 @@ internal fn Outline.within(self, tops: [TreePath]) -> List<Bool> {
   found
 }
 
+// The position after the last listed path that's on or beneath the one at `top`.
+internal fn Outline.end_of_subtree(self, top: Size) -> Size {
+  proved require top < @paths.size
+  claim top < result <= @paths.size
+  claim every at in 0..@paths.size { @paths[top].contains(@paths[at]) == (top <= at < result) }
+  claim terminates
+
+  proof subtrees_are_adjacent(@paths)
+  for at in top + 1..@paths.size {
+    if not @paths[top].contains(@paths[at]) { return at }
+  }
+
+  @paths.size
+}
+
 // The position of the nearest listed path that contains this one.
 internal spec fn Outline.nearest(self, path: TreePath) -> Int? {
   @nearest_before(@paths.size, path)
@@ -230,4 +245,9 @@ test "the tops may repeat, be beneath one another or be unlisted" {
   expect outline.within(["/x", "/d", "/a/b", "/a", "/ab/c", "/a"])
     == [false, false, true, true, true, false, true]
   expect not outline.within([]).has(true) and not outline.within(["/a", "/"]).has(false)
+}
+
+test "a subtree ends at the first path that isn't beneath its top" {
+  outline = Outline.new(["/", "/a-", "/a", "/a/b", "/a/b/c", "/ab"])
+  expect List.filled_by(6, at => outline.end_of_subtree(at)) == [6, 2, 5, 5, 5, 6]
 }

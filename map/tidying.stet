@@ -87,65 +87,89 @@ pub fn PathMap.tidy(edit self, sparing: [TreePath] = []) -> ignorable List<Entry
   removed
 }
 
-// Whether tidying should leave each path in an outline of the whole map without a setting.
+// Whether tidying should leave each path in an outline of the whole map without a setting. A
+// setting that isn't spared goes if a pin overrules it. Otherwise it goes if it repeats the value
+// from above, unless it's a pin that holds back a spared setting.
 fn PathMap.find_removable(self, outline: Outline, sparing: [TreePath]) -> List<Bool> {
   proved require @is_outlined_by(outline) and outline.paths[0] == TreePath.root()
   claim result.size == outline.paths.size
   claim every at in 0..result.size { result[at] == @is_removable(outline.paths[at].key, sparing) }
 
-  var removable = @find_needless(outline)
-  if sparing.is_empty() { return removable }
-
-  spared = outline.within(sparing)
   candidates = @candidates(outline)
   found = deciders(outline, candidates, top: 0)
-  var pinned = List<Bool>()  // Whether there's a spared pin on each path or above it.
-  for at, parent in outline.parents {
-    invariant pinned.size == at and every done in 0..at {
-      pinned[done] == @has_spared_pin(outline.paths[done].key, sparing)
-    }
+  spared = outline.within(sparing)
+  exposed = find_exposed(outline, candidates, spared)
 
-    invariant @is_removable_so_far(outline, sparing, removable, at)
+  var removable = List<Bool>()
+  for at, parent in outline.parents {
+    invariant removable.size == at and every done in 0..at {
+      removable[done] == @is_removable(outline.paths[done].key, sparing)
+    }
 
     proof {
-      @spared_pin_follows_parent(outline, sparing, at)
-      @decider_is_overruling_pin(outline, candidates, found, at)
+      @decider_is_right(outline, candidates, 0, found, at)
+      @decider_is_right(outline, candidates, 0, found, parent else 0)
+      @follows_parent(outline, at)
+      @outline_shows_reliance(outline, candidates, spared, exposed, sparing, at)
     }
 
-    is_shielded = parent is some(above) and pinned[above]
-    pinned.push(is_shielded or spared[at] and candidates[at] is some(:pin(_)))
-    if not spared[at] { continue }
-    removable[at] = false
-
-    // If a pin overrules this setting, removing the pin mustn't bring back a different value.
-    decider = found[at]
-    if is_shielded or decider >= at or not removable[decider] { continue }
-    if candidates[at]?.given() != candidates[decider]?.given() { removable[decider] = false }
+    from_above = if parent is some(above) { candidates[found[above]] } else { none }
+    is_overruled = from_above is some(:pin(_))
+    removable.push(
+      if spared[at] {
+        false
+      } else if is_overruled {
+        true
+      } else {
+        candidates[found[at]]?.given() == from_above?.given()
+          and not is_holding_back(outline, candidates, exposed, at)
+      }
+    )
   }
 
   removable
 }
 
-// Whether each path in an outline of the whole map could do without a setting.
-fn PathMap.find_needless(self, outline: Outline) -> List<Bool> {
-  proved require @is_outlined_by(outline) and outline.paths[0] == TreePath.root()
-  claim result.size == outline.paths.size
-  claim every at in 0..result.size { result[at] == @is_needless(outline.paths[at].key) }
-
-  candidates = @candidates(outline)
-  found = deciders(outline, candidates, top: 0)
-  var needless = List<Bool>()
-  for at, parent in outline.parents {
-    proof {
-      @decider_is_right(outline, candidates, 0, found, at)
-      @decider_is_right(outline, candidates, 0, found, parent else 0)
-      @follows_parent(outline, at)
+// Whether each path is spared, and has no spared pin above it. Its setting is then exposed: it
+// would decide its own path if every pin that isn't spared were removed.
+fn find_exposed<V>(outline: Outline, candidates: [read Setting<V>?], spared: [Bool]) -> List<Bool> {
+  proved require spared.size == outline.paths.size < candidates.size
+  proved require every top in 0..spared.size {
+    every at in 0..spared.size {
+      if spared[top] and outline.paths[top].contains(outline.paths[at]) { spared[at] }
     }
-
-    from_above = if parent is some(above) { candidates[found[above]] } else { none }
-    is_overruled = from_above is some(:pin(_))
-    needless.push(is_overruled or candidates[found[at]]?.given() == from_above?.given())
   }
 
-  needless
+  claim result.size == spared.size and are_exposed(outline, candidates, spared, result)
+
+  var exposed = List<Bool>()
+  for at, parent in outline.parents {
+    invariant exposed.size == at and are_exposed(outline, candidates, spared, exposed)
+
+    // Whatever is beneath a spared path is spared, so one that's spared and not exposed has a
+    // spared pin above it.
+    is_shielded = parent is some(above)
+      and spared[above]
+      and (candidates[above] is some(:pin(_)) or not exposed[above])
+    exposed.push(spared[at] and not is_shielded)
+  }
+
+  exposed
+}
+
+// Whether the setting at this position is a pin, and an exposed setting beneath it gives a
+// different value. It's only asked of pins that aren't overruled, so no path is visited for two of
+// them.
+fn is_holding_back<V: Equal>(
+  outline: Outline,
+  candidates: [read Setting<V>?],
+  exposed: [Bool],
+  at: Size,
+) -> Bool {
+  proved require at < exposed.size == outline.paths.size and exposed.size < candidates.size
+  claim result == (candidates[at] is some(:pin(_)) and has_rival(outline, candidates, exposed, at))
+
+  candidates[at] is some(:pin(_)) and any below in at + 1..outline.end_of_subtree(at) {
+    exposed[below] and candidates[below]?.given() != candidates[at]?.given()
+  }
 }

@@ -36,58 +36,116 @@ spec fn PathMap.is_removable(self, key: [u8], sparing: [TreePath]) -> Bool {
     and not any below: TreePath { @is_relied_on(key, below.key, sparing) }
 }
 
-// What's known to be removable once a pass has seen the outline's paths before `end`.
-spec fn PathMap.is_removable_so_far(
-  self,
+// Each is true just if its path is spared, and no path above it has a spared pin.
+spec fn are_exposed<V>(
   outline: Outline,
-  sparing: [TreePath],
-  removable: [Bool],
-  end: Int,
+  candidates: [read Setting<V>?],
+  spared: [Bool],
+  exposed: [Bool],
 ) -> Bool {
-  end <= outline.paths.size == removable.size and every at in 0..removable.size {
-    key = outline.paths[at].key.bytes
-    removable[at]
-      == (@is_needless(key)
-        and not (at < end and is_within(sparing, key))
-        and not any seen in 0..end { @is_relied_on(key, outline.paths[seen].key, sparing) })
+  exposed.size <= spared.size == outline.paths.size
+    and outline.paths.size < candidates.size
+    and every at in 0..exposed.size {
+      exposed[at]
+        == (spared[at] and not any above in 0..at {
+          outline.paths[above].contains(outline.paths[at])
+            and spared[above]
+            and candidates[above] is some(:pin(_))
+        })
+    }
+}
+
+// An exposed setting beneath the one at this position gives a different value.
+spec fn has_rival<V: Equal>(
+  outline: Outline,
+  candidates: [read Setting<V>?],
+  exposed: [Bool],
+  at: Int,
+) -> Bool {
+  0 <= at < exposed.size == outline.paths.size
+    and outline.paths.size < candidates.size
+    and any below in at + 1..exposed.size {
+      outline.paths[at].contains(outline.paths[below])
+        and exposed[below]
+        and candidates[below]?.given() != candidates[at]?.given()
+    }
+}
+
+// A spared pin that's above a listed path is listed before it.
+proof fn PathMap.spared_pin_is_listed(self, outline: Outline, sparing: [TreePath], at: Int) {
+  require @is_listed_in(outline), outline.paths[0] == TreePath.root(), 0 <= at < outline.paths.size
+
+  spec path = outline.paths[at]
+  claim @has_spared_pin(just_above(path.key), sparing) == any above in 0..at {
+    outline.paths[above].contains(path)
+      and is_within(sparing, outline.paths[above].key)
+      and @stored(outline.paths[above].key) is some(:pin(_))
+  }
+
+  prove every above in 0..at {
+    if outline.paths[above].contains(path) {
+      key = outline.paths[above].key.bytes
+      key.size < path.key.size and just_above(path.key)[..key.size] == key
+    }
   }
 }
 
-proof fn PathMap.spared_pin_follows_parent(self, outline: Outline, sparing: [TreePath], at: Int) {
-  require @is_listed_in(outline), outline.paths[0] == TreePath.root(), 0 <= at < outline.paths.size
+// Only a pin that isn't overruled is relied on, and only by a setting that's beneath it.
+proof fn PathMap.reliance_goes_by_paths(self, pin: TreePath, below: TreePath, sparing: [TreePath]) {
+  claim @is_relied_on(pin.key, below.key, sparing)
+    == (@stored(pin.key) is some(:pin(_))
+      and @decider_of(just_above(pin.key)) is not some(:pin(_))
+      and pin.contains(below)
+      and pin != below
+      and @stored(below.key) is not none
+      and is_within(sparing, below.key)
+      and not @has_spared_pin(just_above(below.key), sparing)
+      and @stored(below.key)?.given() != @stored(pin.key)?.given())
 
-  spec key = outline.paths[at].key.bytes
-  claim @has_spared_pin(just_above(key), sparing)
-    == (outline.parents[at] is some(parent) and @has_spared_pin(outline.paths[parent].key, sparing))
-  claim @has_spared_pin(key, sparing)
-    == (@has_spared_pin(just_above(key), sparing)
-      or is_within(sparing, key) and @stored(key) is some(:pin(_)))
+  @decider_wins(below.key)
+  @decider_is_not_overruled(below.key)
+  if pin.contains(below) and pin != below and @decider_of(pin.key) is some(:pin(_)) {
+    @pin_reaches(pin.key, just_above(below.key))
+  }
 }
 
-// A path's decider is listed before it just when it's a pin from above.
-proof fn PathMap.decider_is_overruling_pin(
+// The outline has every setting that could rely on one of its pins.
+proof fn PathMap.outline_shows_reliance(
   self,
   outline: Outline,
   candidates: [read Setting<V>?],
-  found: [Size],
+  spared: [Bool],
+  exposed: [Bool],
+  sparing: [TreePath],
   at: Int,
 ) {
   require @is_outlined_by(outline), outline.paths[0] == TreePath.root()
-  require @has_candidates(outline, candidates, 0), are_deciders(outline, candidates, 0, found)
-  require 0 <= at < found.size
-
-  spec key = outline.paths[at].key.bytes
-  claim identical(candidates[found[at]], @decider_of(key))
-  claim (found[at] < at) == (@decider_of(just_above(key)) is some(:pin(_)))
-  claim if @decider_of(key) is not none {
-    found[at] <= at and outline.paths[found[at]].key.bytes == key[..@decider_key_size(key)]
+  require @has_candidates(outline, candidates, 0), are_exposed(outline, candidates, spared, exposed)
+  require 0 <= at < exposed.size == outline.paths.size
+  require every other in 0..spared.size {
+    spared[other] == is_within(sparing, outline.paths[other].key)
   }
 
-  decreases at
+  spec pin = outline.paths[at]
+  spec is_deciding_pin =
+    candidates[at] is some(:pin(_)) and @decider_of(just_above(pin.key)) is not some(:pin(_))
+  claim (any below: TreePath { @is_relied_on(pin.key, below.key, sparing) })
+    == (is_deciding_pin and has_rival(outline, candidates, exposed, at))
 
-  @follows_parent(outline, at)
-  if outline.parents[at] is some(parent) {
-    @decider_is_overruling_pin(outline, candidates, found, parent)
+  prove every below in 0..exposed.size {
+    @is_relied_on(pin.key, outline.paths[below].key, sparing)
+      == (is_deciding_pin
+        and at < below
+        and pin.contains(outline.paths[below])
+        and exposed[below]
+        and candidates[below]?.given() != candidates[at]?.given())
+  } by {
+    @spared_pin_is_listed(outline, sparing, below)
+    @reliance_goes_by_paths(pin, outline.paths[below], sparing)
+  }
+
+  prove every below: TreePath {
+    if @is_relied_on(pin.key, below.key, sparing) { outline.paths.has(below) }
   }
 }
 
