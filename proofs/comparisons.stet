@@ -124,19 +124,7 @@ proof fn PathMap.sketches_give_report(
   require values.size > 0, values[values.size - 1] is none
   claim @is_reported_by(report, was)
 
-  prove every path: TreePath {
-    (if report.covers(path) {
-      @value_of(path.key) != was.value_of(path.key)
-    } else {
-      is_same(@value_of(path.key), was.value_of(path.key))
-    })
-      and every subtree in report.subtrees {
-        if subtree.covers(path) {
-          is_same(subtree.before, was.value_of(path.key))
-            and is_same(subtree.after, @value_of(path.key))
-        }
-      }
-  } by {
+  prove every path: TreePath { @is_reported_at(path, report, was) } by {
     // Within the tops, a path's number stands for its value before the batch,
     was.number_gives_value(before, tops, values, path)
 

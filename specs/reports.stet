@@ -10,16 +10,24 @@ pub spec fn PathMap.is_reported_by(self, report: Report<V>, was: PathMap<V>) -> 
     and report.is_well_formed()
     and report.is_concise()
     and report.has_no_overlap()
-    and every path: TreePath {
-      (if report.covers(path) {
-        @get(path) != was.get(path)
-      } else {
-        is_same(@get(path), was.get(path))
-      })
-        and every subtree in report.subtrees {
-          if subtree.covers(path) {
-            is_same(subtree.before, was.get(path)) and is_same(subtree.after, @get(path))
-          }
-        }
+    and every path: TreePath { @is_reported_at(path, report, was) }
+}
+
+// The report covers the path just if its value changed, and then gives its old and new values.
+pub spec fn PathMap.is_reported_at(
+  self,
+  path: TreePath,
+  report: Report<V>,
+  was: PathMap<V>,
+) -> Bool {
+  (if report.covers(path) {
+    @get(path) != was.get(path)
+  } else {
+    is_same(@get(path), was.get(path))
+  })
+    and every subtree in report.subtrees {
+      if subtree.covers(path) {
+        is_same(subtree.before, was.get(path)) and is_same(subtree.after, @get(path))
+      }
     }
 }
