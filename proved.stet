@@ -81,7 +81,24 @@ fn reload<V: Equal + Copy + Owned>(edit map: PathMap<V>, other: PathMap<V>) {
   }
 }
 
-// A move never loses or overwrites a setting. This goes by names, and not by the rule for a step.
+// Each path on or beneath the destination has the setting, or lack of one, that was in the same
+// place relative to the source. This goes by names, and not by the rule for a step.
+spec fn has_landed<V: Equal + Copy + Owned>(
+  map: PathMap<V>,
+  was: PathMap<V>,
+  source: TreePath,
+  destination: TreePath,
+) -> Bool {
+  every path: TreePath {
+    every moved: TreePath {
+      if paths.is_moved(path, source, destination, moved) {
+        identical(map.setting_at(moved), was.setting_at(path))
+      }
+    }
+  }
+}
+
+// A move never loses or overwrites a setting.
 fn move<V: Equal + Copy + Owned>(edit map: PathMap<V>, source: TreePath, destination: TreePath) {
   // One that's outside the source stays where it is,
   claim every path: TreePath {
@@ -91,29 +108,13 @@ fn move<V: Equal + Copy + Owned>(edit map: PathMap<V>, source: TreePath, destina
   }
 
   // and each of the others is in the same place relative to the destination.
-  claim if succeeds {
-    every path: TreePath {
-      every moved: TreePath {
-        if paths.is_moved(path, source, destination, moved) {
-          identical(map.setting_at(moved), (old map).setting_at(path))
-        }
-      }
-    }
-  }
+  claim if succeeds { has_landed(map, old map, source, destination) }
 
   steps: List<Step<V>> = [:move(source, destination)]
   spec listed = steps
   map.apply(steps)
   prove listed[..0].is_empty() and (old map).accepts(listed, end: 1)
-  prove every path: TreePath {
-    every moved: TreePath {
-      if paths.is_moved(path, source, destination, moved) {
-        identical(map.setting_at(moved), (old map).setting_at(path))
-      }
-    }
-  } by {
-    paths.moving_goes_by_names(path, source, destination, moved)
-  }
+  proof paths.moving_goes_by_names(source, destination)
 }
 
 // README.md's advice for an occupied move replaces the destination, and loses nothing else.
@@ -132,28 +133,12 @@ fn replace_by_move<V: Equal + Copy + Owned>(
   }
 
   // and the destination has just the settings that the source had.
-  claim if succeeds {
-    every path: TreePath {
-      every moved: TreePath {
-        if paths.is_moved(path, source, destination, moved) {
-          identical(map.setting_at(moved), (old map).setting_at(path))
-        }
-      }
-    }
-  }
+  claim if succeeds { has_landed(map, old map, source, destination) }
 
   steps = steps_to_replace(map, source, destination)
   proof map.replacement_takes_effect(steps, source, destination)
   map.apply(steps)
-  prove every path: TreePath {
-    every moved: TreePath {
-      if paths.is_moved(path, source, destination, moved) {
-        identical(map.setting_at(moved), (old map).setting_at(path))
-      }
-    }
-  } by {
-    paths.moving_goes_by_names(path, source, destination, moved)
-  }
+  proof paths.moving_goes_by_names(source, destination)
 }
 
 // A generic function is proved for the types that it's called with, so this calls them all.

@@ -146,18 +146,19 @@ proof fn moved_has_names(key: [u8], source: [u8], destination: [u8]) {
   prove key[source.size..] == key_of(rest)[1..]
 }
 
-internal proof fn moving_goes_by_names(
-  path: TreePath,
-  source: TreePath,
-  destination: TreePath,
-  moved: TreePath,
-) {
-  require is_moved(path, source, destination, moved)
-  claim source.contains(path)
-    and moved.key.bytes == destination.key.bytes + path.key.bytes[source.key.size..]
-
-  prefixes_agree(source.key, path.key)
-  moved_has_names(path.key, source.key, destination.key)
-  expected = destination.key.bytes + path.key.bytes[source.key.size..]
-  prove names_in(expected, '/') == moved.name_list()
+// Moving a path by its names gives the key that a step would move its setting to.
+internal proof fn moving_goes_by_names(source: TreePath, destination: TreePath) {
+  claim every path: TreePath {
+    every moved: TreePath {
+      if is_moved(path, source, destination, moved) {
+        source.contains(path)
+          and moved.key.bytes == destination.key.bytes + path.key.bytes[source.key.size..]
+      }
+    }
+  } by {
+    prefixes_agree(source.key, path.key)
+    moved_has_names(path.key, source.key, destination.key)
+    expected = destination.key.bytes + path.key.bytes[source.key.size..]
+    prove names_in(expected, '/') == moved.name_list()
+  }
 }
