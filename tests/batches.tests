@@ -1,7 +1,7 @@
 import inherited { Entry, PathMap, Refusal, RefusalReason, Step, Subtree }
 
-import ./helpers { build, check_report, entries_of, path_of, plain_step }
-import ./model { Change, Color, Edit, Model, Place, names_of, probes_around, small_worlds }
+import ./helpers { build, check_report, entries_of, step_of }
+import ./model { Change, Color, Edit, Model, Place, probes_around, small_worlds }
 
 test "a preview gives the report that applying does, and changes nothing" {
   var levels = PathMap<Text>.new()
@@ -76,7 +76,7 @@ test "every move and removal in every small map agrees with the model" {
 }
 
 fn check_batch(original: PathMap<Color>, was: Model, batch: [Change]) {
-  steps = batch.map(change => step_of(change))
+  steps = batch.map(change => step_of(change, color => color))
   var map = copy original, plain = copy was
   for position, change in batch {
     plain.change(change) catch refused {
@@ -94,12 +94,4 @@ fn check_batch(original: PathMap<Color>, was: Model, batch: [Change]) {
   expect original.preview(steps) == report
   expect map.entries() == entries_of(plain)
   check_report(report, was, plain, probes_around(was.actions.keys() + plain.actions.keys()))
-}
-
-fn step_of(change: Change) -> Step<Color> {
-  match change {
-    :plain(step) => plain_step(step)
-    :remove(place) => :remove(path_of(names_of(place)))
-    :move(source, destination) => :move(path_of(names_of(source)), path_of(names_of(destination)))
-  }
 }

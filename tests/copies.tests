@@ -2,10 +2,10 @@
 
 import sim
 
-import inherited { PathMap, Report, Setting, Step }
+import inherited { PathMap, Report, Setting }
 
-import ./helpers { path_of }
-import ./model { Action, Change, Color, Edit, names_of }
+import ./helpers { path_at, path_of, setting_of, step_of }
+import ./model { Change, Color, Edit }
 
 // This is far more than a call needs for anything else, so allocated bytes count a value's copies.
 const value_size = 100_000
@@ -15,27 +15,18 @@ type Changes = List<Change> where it.size <= 8
 
 fn large_value(color: Color) -> Text { color.name.pad_end(value_size) }
 
-fn large_setting(action: Action) -> Setting<Text>? {
-  match action {
-    :set(color) => :value(large_value(color))
-    :block => :barrier
-    :pin(color) => :pin(large_value(color))
-    :clear => none
-  }
+fn count_values(report: Report<Text>) -> Int {
+  report.subtrees.count(subtree => subtree.before is not none)
+    + report.subtrees.count(subtree => subtree.after is not none)
 }
 
 test "an edit copies only the values in its report, and tidying copies none" (edits: Edits) {
   var map = PathMap<Text>.new()
   for step in edits {
-    path = path_of(step.names())
-    var setting = large_setting(step.action), reported = 0
-    allocated = sim.bytes_allocated(() => {
-      for subtree in map.put(path, setting.take()).subtrees {
-        if subtree.before is not none { reported += 1 }
-        if subtree.after is not none { reported += 1 }
-      }
-    })
-
+    path = path_at(step.place)
+    var setting = setting_of(step.action, large_value), reported = 0
+    allocated =
+      sim.bytes_allocated(() => { reported = count_values(map.put(path, setting.take())) })
     expect allocated / value_size == reported
     expect sim.bytes_allocated(() => { _ = map.get(path) }) / value_size == 0
   }
@@ -51,31 +42,13 @@ test "tidying with a list of paths to spare copies no value" {
   expect allocated / value_size == 0
 }
 
-fn large_step(change: Change) -> Step<Text> {
-  match change {
-    :plain(step) => {
-      path = path_of(step.names())
-      match step.action {
-        :set(color) => :set(path, large_value(color))
-        :block => :block(path)
-        :pin(color) => :pin(path, large_value(color))
-        :clear => :clear(path)
-      }
-    }
-    :remove(place) => :remove(path_of(names_of(place)))
-    :move(source, destination) => :move(path_of(names_of(source)), path_of(names_of(destination)))
-  }
-}
-
-fn count_values(report: Report<Text>) -> Int {
-  report.subtrees.count(subtree => subtree.before is not none)
-    + report.subtrees.count(subtree => subtree.after is not none)
-}
-
 test "a batch copies only the values in its report" (edits: Edits, batch: Changes) {
   var map = PathMap<Text>.new()
-  for step in edits { map.put(path_of(step.names()), large_setting(step.action)) }
-  var steps = batch.map(change => large_step(change)), reported = 0
+  for step in edits {
+    map.put(path_at(step.place), setting_of(step.action, large_value))
+  }
+
+  var steps = batch.map(change => step_of(change, large_value)), reported = 0
 
   previewing = sim.bytes_allocated(() => {
     reported = count_values(map.preview(steps)) catch _ { 0 }

@@ -1,6 +1,6 @@
 import inherited { PathMap, Subtree }
 
-import ./helpers { build, path_of, plain_step }
+import ./helpers { build, path_at, step_of }
 import ./model { Edit, names_of }
 
 test "the differences go by each path's own setting, and applying them leaves none" {
@@ -37,10 +37,10 @@ test "the differences agree with the model" (my_edits: [Edit], other_edits: [Edi
   expected = edited
     .map(place => Edit { place, action: wanted.action_at(names_of(place)) })
     .filter(step => step.action != was.action_at(step.names()))
-    .sorted_by(step => path_of(step.names()))
+    .sorted_by(step => path_at(step.place))
 
   steps = original.differences(other)
-  expect steps == expected.map(step => plain_step(step))
+  expect steps == expected.map(step => step_of(:plain(step), color => color))
 
   var mine = copy original
   mine.apply(steps)

@@ -2,29 +2,44 @@
 
 import inherited { Entry, PathMap, Report, Setting, Step, TreePath }
 
-import ./model { Action, Color, Edit, Model }
+import ./model { Action, Change, Color, Edit, Model, Place, names_of }
 
 pub fn path_of(names: [Text]) -> TreePath {
   TreePath.parse(names.join("/")) catch _ { panic("the model's names are valid") }
 }
 
+pub fn path_at(place: Place) -> TreePath { path_of(names_of(place)) }
+
+// `value_of` gives the value that stands for each of the model's colors.
+pub fn setting_of<V>(action: Action, value_of: fn(Color) -> V) -> Setting<V>? {
+  match action {
+    :set(color) => :value(value_of(color))
+    :block => :barrier
+    :pin(color) => :pin(value_of(color))
+    :clear => none
+  }
+}
+
+pub fn step_of<V>(change: Change, value_of: fn(Color) -> V) -> Step<V> {
+  match change {
+    :plain(Edit { place, action }) => match action {
+      :set(color) => :set(path_at(place), value_of(color))
+      :block => :block(path_at(place))
+      :pin(color) => :pin(path_at(place), value_of(color))
+      :clear => :clear(path_at(place))
+    }
+    :remove(place) => :remove(path_at(place))
+    :move(source, destination) => :move(path_at(source), path_at(destination))
+  }
+}
+
 pub fn apply(edit map: PathMap<Color>, step: Edit) -> Report<Color> {
-  path = path_of(step.names())
+  path = path_at(step.place)
   match step.action {
     :set(color) => map.set(path, color)
     :block => map.block(path)
     :pin(color) => map.pin(path, color)
     :clear => map.clear(path)
-  }
-}
-
-pub fn plain_step(step: Edit) -> Step<Color> {
-  path = path_of(step.names())
-  match step.action {
-    :set(color) => :set(path, color)
-    :block => :block(path)
-    :pin(color) => :pin(path, color)
-    :clear => :clear(path)
   }
 }
 
@@ -40,19 +55,10 @@ pub fn build(edits: [Edit]) -> (PathMap<Color>, Model) {
 
 pub fn entries_of(plain: Model) -> List<Entry<Color>> {
   entries = plain.actions.filter_map((names, action) => {
-    Entry { path: path_of(names), setting: try setting_of(action) }
+    Entry { path: path_of(names), setting: try setting_of(action, color => color) }
   })
 
   entries.sorted_by(entry => copy entry.path)
-}
-
-fn setting_of(action: Action) -> Setting<Color>? {
-  match action {
-    :set(color) => :value(color)
-    :block => :barrier
-    :pin(color) => :pin(color)
-    :clear => none
-  }
 }
 
 pub fn check_report(report: Report<Color>, was: Model, plain: Model, places: [List<Text>]) {
