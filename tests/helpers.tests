@@ -2,7 +2,7 @@
 
 import inherited { Entry, PathMap, Report, Setting, Step, TreePath }
 
-import ./model { Action, Change, Color, Edit, Model, Place, names_of }
+import ./model { Action, Change, Color, Edit, Model, Place, is_spared, names_of, probes }
 
 pub fn path_of(names: [Text]) -> TreePath {
   TreePath.parse(names.join("/")) catch _ { panic("the model's names are valid") }
@@ -59,6 +59,43 @@ pub fn entries_of(plain: Model) -> List<Entry<Color>> {
   })
 
   entries.sorted_by(entry => copy entry.path)
+}
+
+pub fn check_tidying(edits: [Edit], sparing: [Place] = []) {
+  (original, plain) = build(edits)
+  var map = copy original, tidied = copy plain
+  spared = sparing.map(place => path_at(place))
+  removed = map.tidy(sparing: spared)
+  tidied.tidy(sparing)
+  expect map.entries() == entries_of(tidied)
+
+  var spared_probes = List<TreePath>()
+  for names in probes(edits) {
+    path = path_of(names)
+    expect map.get(path) == plain.value(names)
+    if is_spared(names, sparing) {
+      expect map.setting_at(path) == original.setting_at(path)
+      spared_probes.push(path)
+    }
+  }
+
+  // What was removed is returned once, in the order of `entries`.
+  expect removed == original.entries().filter(entry => map.setting_at(entry.path) is none)
+
+  // Each setting that's left is spared, or is needed by its own path or a spared one.
+  for entry in map.entries() {
+    if spared_probes.has(entry.path) { continue }
+    var without = copy map
+    without.clear(entry.path)
+    expect without.get(entry.path) != map.get(entry.path)
+      or spared_probes.any(path => without.get(path) != map.get(path))
+  }
+
+  expect map.tidy(sparing: spared).is_empty()
+
+  // What was returned is enough to undo it.
+  for entry in removed { map.put(entry.path, entry.setting) }
+  expect map.entries() == original.entries()
 }
 
 pub fn check_report(report: Report<Color>, was: Model, plain: Model, places: [List<Text>]) {

@@ -109,7 +109,11 @@ pub const actions: List<Action> = [:set(:red), :set(:blue), :block, :pin(:red), 
 
 // Every way to set up a chain of three paths, with a gap in it, and a branch beside them.
 pub fn small_worlds() -> List<List<Edit>> {
-  places: List<Place> = [[], [:short], [:short, :short, :short], [:longer]]
+  worlds_on([[], [:short], [:short, :short, :short], [:longer]])
+}
+
+// Every way to take one action on each of these places.
+pub fn worlds_on(places: [Place]) -> List<List<Edit>> {
   var worlds: List<List<Edit>> = [[]]
   for place in places {
     worlds = worlds.flat_map(edits => actions.map(action => edits + [Edit { place, action }]))

@@ -1,7 +1,7 @@
 import inherited { Entry, PathMap, Subtree, TreePath }
 
-import ./helpers { build, entries_of, path_of }
-import ./model { Edit, Place, actions, is_spared, names_of, probes }
+import ./helpers { check_tidying }
+import ./model { Edit, Place, worlds_on }
 
 fn paths_of<V>(entries: [Entry<V>]) -> List<Text> { entries.map(entry => "{entry.path}") }
 
@@ -104,39 +104,13 @@ test "of two pins above a spared setting, the shallowest stays" {
 }
 
 test "sparing agrees with the model" (edits: [Edit], sparing: [Place]) {
-  check_sparing(edits, sparing)
+  check_tidying(edits, sparing)
 }
 
 // It takes a chain of four to have a value, a pin that repeats it, another pin and a spared
 // setting.
 test "sparing any part of a chain of four paths agrees with the model" {
   chain: List<Place> = [[], [:short], [:short, :short], [:short, :short, :short]]
-  var worlds: List<List<Edit>> = [[]]
-  for place in chain {
-    worlds = worlds.flat_map(edits => actions.map(action => edits + [Edit { place, action }]))
-  }
-
   spared = chain[each(0..4)]
-  for edits in worlds { check_sparing(edits, [spared]) }
-}
-
-fn check_sparing(edits: [Edit], sparing: [Place]) {
-  (original, plain) = build(edits)
-  var map = copy original, tidied = copy plain
-  spared = sparing.map(place => path_of(names_of(place)))
-  removed = map.tidy(sparing: spared)
-  tidied.tidy(sparing)
-  expect map.entries() == entries_of(tidied)
-
-  for names in probes(edits) {
-    path = path_of(names)
-    expect map.get(path) == plain.value(names)
-    if is_spared(names, sparing) { expect map.setting_at(path) == original.setting_at(path) }
-  }
-
-  expect removed == original.entries().filter(entry => map.setting_at(entry.path) is none)
-  expect map.tidy(sparing: spared).is_empty()
-
-  for entry in removed { map.put(entry.path, entry.setting) }
-  expect map.entries() == original.entries()
+  for edits in worlds_on(chain) { check_tidying(edits, [spared]) }
 }

@@ -1,7 +1,7 @@
 import inherited { Entry, PathMap }
 
-import ./helpers { build, path_of }
-import ./model { Edit, probes, small_worlds }
+import ./helpers { check_tidying }
+import ./model { Edit, small_worlds }
 
 test "tidying removes a repeated value, and a barrier with nothing to block" {
   var map = PathMap<Int>.new()
@@ -52,27 +52,4 @@ test "tidying agrees with the model" (edits: [Edit]) { check_tidying(edits) }
 
 test "tidying every small map agrees with the model" {
   for edits in small_worlds() { check_tidying(edits) }
-}
-
-fn check_tidying(edits: [Edit]) {
-  (original, plain) = build(edits)
-  var map = copy original
-  removed = map.tidy()
-  for names in probes(edits) { expect map.get(path_of(names)) == plain.value(names) }
-
-  // What was removed is returned once, in the order of `entries`.
-  expect removed == original.entries().filter(entry => map.setting_at(entry.path) is none)
-
-  // Each setting that's left is needed.
-  for entry in map.entries() {
-    var without = copy map
-    without.clear(entry.path)
-    expect without.get(entry.path) != map.get(entry.path)
-  }
-
-  expect map.tidy().is_empty()
-
-  // What was returned is enough to undo it.
-  for entry in removed { map.put(entry.path, entry.setting) }
-  expect map.entries() == original.entries()
 }
