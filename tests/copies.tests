@@ -22,9 +22,9 @@ fn count_values(report: Report<Text>) -> Int {
 
 test "an edit copies only the values in its report, and tidying copies none" (edits: Edits) {
   var map = PathMap<Text>.new()
-  for step in edits {
-    path = path_at(step.place)
-    var setting = setting_of(step.action, large_value), reported = 0
+  for an_edit in edits {
+    path = path_at(an_edit.place)
+    var setting = setting_of(an_edit.action, large_value), reported = 0
     allocated =
       sim.bytes_allocated(() => { reported = count_values(map.put(path, setting.take())) })
     expect allocated / value_size == reported
@@ -44,8 +44,8 @@ test "tidying with a list of paths to spare copies no value" {
 
 test "a batch copies only the values in its report" (edits: Edits, batch: Changes) {
   var map = PathMap<Text>.new()
-  for step in edits {
-    map.put(path_at(step.place), setting_of(step.action, large_value))
+  for an_edit in edits {
+    map.put(path_at(an_edit.place), setting_of(an_edit.action, large_value))
   }
 
   var steps = batch.map(change => step_of(change, large_value)), reported = 0

@@ -33,14 +33,14 @@ test "the differences agree with the model" (my_edits: [Edit], other_edits: [Edi
   set_time_limit(120s)
   (original, was) = build(my_edits)
   (other, wanted) = build(each(other_edits, my_edits + other_edits))
-  edited = Set.of((my_edits + other_edits).map(step => step.place)).keys()
+  edited = Set.of((my_edits + other_edits).map(an_edit => an_edit.place)).keys()
   expected = edited
     .map(place => Edit { place, action: wanted.action_at(names_of(place)) })
-    .filter(step => step.action != was.action_at(step.names()))
-    .sorted_by(step => path_at(step.place))
+    .filter(an_edit => an_edit.action != was.action_at(an_edit.names()))
+    .sorted_by(an_edit => path_at(an_edit.place))
 
   steps = original.differences(other)
-  expect steps == expected.map(step => step_of(:plain(step), color => color))
+  expect steps == expected.map(an_edit => step_of(:plain(an_edit), color => color))
 
   var mine = copy original
   mine.apply(steps)

@@ -45,7 +45,7 @@ test "lifting a pin hands over to the next one down" {
 test "each edit's report agrees with the model" (edits: [Edit]) {
   var map = PathMap<Color>.new(), plain = Model {}
   places = probes(edits)
-  for step in edits { check_edit(edit map, edit plain, step, places) }
+  for an_edit in edits { check_edit(edit map, edit plain, an_edit, places) }
 }
 
 test "every edit of every small map agrees with the model" {
@@ -61,8 +61,8 @@ test "every edit of every small map agrees with the model" {
   }
 }
 
-fn check_edit(edit map: PathMap<Color>, edit plain: Model, step: Edit, places: [List<Text>]) {
+fn check_edit(edit map: PathMap<Color>, edit plain: Model, an_edit: Edit, places: [List<Text>]) {
   was = copy plain
-  plain.apply(step)
-  check_report(apply(edit map, step), was, plain, places)
+  plain.apply(an_edit)
+  check_report(apply(edit map, an_edit), was, plain, places)
 }

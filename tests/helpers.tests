@@ -33,9 +33,9 @@ pub fn step_of<V>(change: Change, value_of: fn(Color) -> V) -> Step<V> {
   }
 }
 
-pub fn apply(edit map: PathMap<Color>, step: Edit) -> Report<Color> {
-  path = path_at(step.place)
-  match step.action {
+pub fn apply(edit map: PathMap<Color>, an_edit: Edit) -> Report<Color> {
+  path = path_at(an_edit.place)
+  match an_edit.action {
     :set(color) => map.set(path, color)
     :block => map.block(path)
     :pin(color) => map.pin(path, color)
@@ -45,9 +45,9 @@ pub fn apply(edit map: PathMap<Color>, step: Edit) -> Report<Color> {
 
 pub fn build(edits: [Edit]) -> (PathMap<Color>, Model) {
   var map = PathMap<Color>.new(), plain = Model {}
-  for step in edits {
-    _ = apply(edit map, step)
-    plain.apply(step)
+  for an_edit in edits {
+    _ = apply(edit map, an_edit)
+    plain.apply(an_edit)
   }
 
   (map, plain)

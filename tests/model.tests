@@ -22,11 +22,11 @@ pub fn names_of(place: Place) -> List<Text> { place.map(name => "{name.spelling}
 
 pub fn Edit.names(self) -> List<Text> { names_of(@place) }
 
-pub fn Model.apply(edit self, step: Edit) { @actions[step.names()] = step.action }
+pub fn Model.apply(edit self, an_edit: Edit) { @actions[an_edit.names()] = an_edit.action }
 
 pub fn Model.change(edit self, change: Change) {
   match change {
-    :plain(step) => @apply(step)
+    :plain(an_edit) => @apply(an_edit)
     :remove(place) => @actions.retain((names, _) => not names.starts_with(names_of(place)))
     :move(source, destination) => @move(names_of(source), names_of(destination))
   }
@@ -91,7 +91,9 @@ pub fn Model.tidy(edit self, sparing: [Place]) {
 
 // The paths that are worth looking at: each one that's edited, all those above it, and a child of
 // each of those that's never mentioned.
-pub fn probes(edits: [Edit]) -> List<List<Text>> { probes_around(edits.map(step => step.names())) }
+pub fn probes(edits: [Edit]) -> List<List<Text>> {
+  probes_around(edits.map(an_edit => an_edit.names()))
+}
 
 pub fn probes_around(edited: [List<Text>]) -> List<List<Text>> {
   var found = Set<List<Text>>()

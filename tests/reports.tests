@@ -1,13 +1,13 @@
 import inherited { Report, Subtree, TreePath }
 
-import ./helpers { path_of }
-import ./model { Place, names_of }
+import ./helpers { path_at }
+import ./model { Place }
 
 fn subtree(root: TreePath, exceptions: [TreePath]) -> Subtree<Int> {
   Subtree { root, exceptions, before: 1, after: 2 }
 }
 
-fn paths_of(places: [Place]) -> List<TreePath> { places.map(place => path_of(names_of(place))) }
+fn paths_at(places: [Place]) -> List<TreePath> { places.map(place => path_at(place)) }
 
 test "a report that's built by hand may be in any order" {
   report = Report { subtrees: [subtree("/b", ["/b/y", "/b/x"]), subtree("/a", [])] }
@@ -34,8 +34,8 @@ test "any report says the same of many paths as of each alone" (
   regions: [(Place, List<Place>)],
   places: [Place],
 ) {
-  subtrees = regions.map(((root, cut)) => subtree(path_of(names_of(root)), paths_of(cut)))
-  asked = paths_of(places)
+  subtrees = regions.map(((root, cut)) => subtree(path_at(root), paths_at(cut)))
+  asked = paths_at(places)
 
   // Many subtrees tend to cover everything, so this tries fewer of them too.
   for size in 0..=subtrees.size {

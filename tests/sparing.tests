@@ -3,7 +3,7 @@ import inherited { Entry, PathMap, Subtree, TreePath }
 import ./helpers { check_tidying }
 import ./model { Edit, Place, worlds_on }
 
-fn paths_of<V>(entries: [Entry<V>]) -> List<Text> { entries.map(entry => "{entry.path}") }
+fn printed_paths<V>(entries: [Entry<V>]) -> List<Text> { entries.map(entry => "{entry.path}") }
 
 fn five_ones() -> PathMap<Int> {
   var map = PathMap<Int>.new()
@@ -44,15 +44,15 @@ test "sparing goes by whole names, and isn't remembered" {
   var views = PathMap<Text>.new()
   views.apply([:set("/", "list"), :set("/docs", "grid"), :set("/docs/a", "grid")])
   views.apply([:block("/docs/b"), :block("/docs/b/c"), :set("/docs-old", "list")])
-  expect paths_of(views.tidy(sparing: ["/docs"])) == ["/docs-old"]
-  expect paths_of(views.tidy()) == ["/docs/a", "/docs/b/c"]
+  expect printed_paths(views.tidy(sparing: ["/docs"])) == ["/docs-old"]
+  expect printed_paths(views.tidy()) == ["/docs/a", "/docs/b/c"]
 }
 
 test "a spared setting that's overruled applies again when the pin is cleared" {
   var levels = PathMap<Text>.new()
   levels.apply([:set("/", "warn"), :pin("/app", "error")])
   levels.apply([:set("/app/db", "debug"), :set("/app/web", "info")])
-  expect paths_of(levels.tidy(sparing: ["/app/db"])) == ["/app/web"]
+  expect printed_paths(levels.tidy(sparing: ["/app/db"])) == ["/app/web"]
   levels.clear("/app")
   expect levels.get("/app/db") == "debug" and levels.get("/app/web") == "warn"
 }
@@ -61,7 +61,7 @@ test "the list may be unsorted, with repeats, nested paths and paths that have n
   var map = five_ones()
   sparing: List<TreePath> = ["/x", "/a/b/c", "/a/b", "/a/d/e", "/a/b"]
   removed = map.tidy(sparing)
-  expect paths_of(removed) == ["/a", "/a/d"]
+  expect printed_paths(removed) == ["/a", "/a/d"]
   expect map.tidy(sparing).is_empty()
   for entry in removed { map.put(entry.path, entry.setting) }
   expect map.entries() == five_ones().entries()
@@ -70,21 +70,21 @@ test "the list may be unsorted, with repeats, nested paths and paths that have n
 test "sparing the root removes nothing, and an empty list spares nothing" {
   var map = five_ones()
   expect map.tidy(sparing: ["/"]).is_empty()
-  expect paths_of(map.tidy(sparing: [])) == ["/a", "/a/b", "/a/b/c", "/a/d"]
+  expect printed_paths(map.tidy(sparing: [])) == ["/a", "/a/b", "/a/b/c", "/a/d"]
 }
 
 test "a pin that repeats the value above it stays if a spared setting would change a value" {
   var map = PathMap<Int>.new()
   map.apply([:set("/", 1), :pin("/a", 1), :set("/a/c", 3)])
   map.put("/a/b/c", each(:value(2), :barrier, :pin(2)))
-  expect paths_of(map.tidy(sparing: ["/a/b"])) == ["/a/c"]
+  expect printed_paths(map.tidy(sparing: ["/a/b"])) == ["/a/c"]
   expect map.get("/a/b/c") == 1
 }
 
 test "that pin goes if the spared settings would give the same values without it" {
   var map = PathMap<Int>.new()
   map.apply([:set("/", 1), :pin("/a", 1), :set("/a/b", 1), :pin("/a/c", 1), :set("/a/c/d", 2)])
-  expect paths_of(map.tidy(sparing: ["/a/b", "/a/c", "/a/e"])) == ["/a"]
+  expect printed_paths(map.tidy(sparing: ["/a/b", "/a/c", "/a/e"])) == ["/a"]
   expect map.get("/a/c/d") == 1
 }
 
@@ -99,7 +99,7 @@ test "that pin goes, with what it overrules, if the spared path has no setting" 
 test "of two pins above a spared setting, the shallowest stays" {
   var map = PathMap<Int>.new()
   map.apply([:set("/", 1), :pin("/a", 1), :pin("/a/b", each(1, 2)), :set("/a/b/c", 2)])
-  expect paths_of(map.tidy(sparing: ["/a/b/c"])) == ["/a/b"]
+  expect printed_paths(map.tidy(sparing: ["/a/b/c"])) == ["/a/b"]
   expect map.lookup("/a/b/c") == Entry { path: "/a", setting: :pin(1) }
 }
 
