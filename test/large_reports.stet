@@ -2,41 +2,33 @@
 
 import random
 
-import inherited { PathMap, Report, Step, TreePath }
+import inherited { PathMap, Step }
+
+import ./helpers { check, numbered, ones, path_of }
 
 const size = 200_000
 
-fn path_of(text: Str) -> TreePath {
-  TreePath.parse(text) catch _ { panic("it's a valid path") }
-}
-
-fn check(title: Str, report: Report<Int>, asked: [TreePath], expected: [Bool]) {
-  start = Clock.monotonic()
-  answers = report.covers_each(asked)
-  time = Clock.monotonic() - start
-  Console.print("{title}: {time.ms()} ms")
-  if answers != expected { panic("{title}: the answer is wrong") }
-  if time >= 10s { panic("{title}: it's too slow") }
-}
-
 fn many_exceptions() {
-  var map = PathMap<Int>.new()
-  for n in 0..size { map.set(path_of("/d/{n}"), 1) }
+  var map = ones(size)
   report = map.set("/", 0)
   if report.subtrees.map(subtree => subtree.exceptions.size) != [size] { panic("a wrong report") }
 
-  asked = List.filled_by(2 * size, n => path_of("/d/{n}"))
-  check("many exceptions", report, asked, List.filled_by(2 * size, n => n >= size))
+  asked = List.filled_by(2 * size, n => numbered(n))
+  check(
+    "many exceptions",
+    List.filled_by(2 * size, n => n >= size),
+    () => report.covers_each(asked),
+  )
 }
 
 fn many_subtrees() {
   var map = PathMap<Int>.new()
-  for n in 0..size { map.set(path_of("/d/{n}"), n) }
+  for n in 0..size { map.set(numbered(n), n) }
   report = map.pin("/", 0)
   if report.subtrees.size != size { panic("a wrong report") }
 
   asked = List.filled_by(size, n => path_of("/d/{size - 1 - n}/x"))
-  check("many subtrees", report, asked, List.filled_by(size, n => n < size - 1))
+  check("many subtrees", List.filled_by(size, n => n < size - 1), () => report.covers_each(asked))
 }
 
 // Settings that are drawn at random give subtrees inside exceptions, to any depth. The paths that
@@ -57,7 +49,7 @@ fn drawn(width: Int, depth: Int) {
     var edited = copy map
     report = edited.apply([step])
     expected = asked.map(path => edited.get(path) != map.get(path))
-    check("{depth} levels of {width}, {step}", report, asked, expected)
+    check("{depth} levels of {width}, {step}", expected, () => report.covers_each(asked))
   }
 }
 
