@@ -158,7 +158,5 @@ internal proof fn moving_goes_by_names(source: TreePath, destination: TreePath) 
   } by {
     prefixes_agree(source.key, path.key)
     moved_has_names(path.key, source.key, destination.key)
-    expected = destination.key.bytes + path.key.bytes[source.key.size..]
-    prove names_in(expected, '/') == moved.name_list()
   }
 }

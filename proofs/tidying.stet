@@ -103,7 +103,6 @@ proof fn PathMap.reliance_goes_by_paths(self, pin: TreePath, below: TreePath, sp
       and @stored(below.key)?.given() != @stored(pin.key)?.given())
 
   @decider_wins(below.key)
-  @decider_is_not_overruled(below.key)
   if pin.contains(below) and pin != below and @decider_of(pin.key) is some(:pin(_)) {
     @pin_reaches(pin.key, just_above(below.key))
   }
@@ -142,10 +141,6 @@ proof fn PathMap.outline_shows_reliance(
   } by {
     @spared_pin_is_listed(outline, sparing, below)
     @reliance_goes_by_paths(pin, outline.paths[below], sparing)
-  }
-
-  prove every below: TreePath {
-    if @is_relied_on(pin.key, below.key, sparing) { outline.paths.has(below) }
   }
 }
 
@@ -243,8 +238,6 @@ proof fn PathMap.kept_setting_matters(self, was: PathMap<V>, sparing: [TreePath]
   }
 
   @value_is_kept(was, sparing, above)
-  @value_is_kept(was, sparing, path.key)
-  prove was.is_needless(path.key) or @value_of(path.key) != @value_of(above)
   prove every below: TreePath {
     if was.is_relied_on(path.key, below.key, sparing) {
       is_spared(below, sparing) and @holds_back(path, below)
@@ -288,10 +281,9 @@ proof fn PathMap.relied_on_pin_holds_back(
       above == pin
     }
   } by {
-    // It can't be spared, or it would shield the setting below.
     prove above.key.size < below.key.size
     prove just_above(below.key)[..above.key.size] == above.key.bytes
-    prove not is_spared(above, sparing)
+    prove not is_spared(above, sparing)  // Or else it would shield the setting below.
     @kept_setting_decides(was, sparing, above)
     if above.contains(below) and pin.key.size < above.key.size {
       was.pin_reaches(pin.key, just_above(above.key))
@@ -336,7 +328,6 @@ proof fn PathMap.held_back_takes_over(self, was: PathMap<V>, pin: TreePath, belo
   claim identical(@decider_of(below.key), was.stored(below.key))
   claim identical(was.decider_of(below.key), was.stored(pin.key))
 
-  was.decider_wins(above)
   was.pin_reaches(pin.key, below.key)
   @decider_wins(above)
 
