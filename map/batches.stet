@@ -3,15 +3,6 @@
 
 part of inherited
 
-// One of the changes in a batch.
-pub type Step<V> =
-  | set(TreePath, V)
-  | block(TreePath)
-  | pin(TreePath, V)
-  | clear(TreePath)
-  | remove(TreePath)          // Clears the path, and all those beneath it.
-  | move(TreePath, TreePath)  // Takes the settings on and beneath the first path to the second.
-
 // A move that refused its batch. `position` is its index among the steps, so the first is 0.
 pub data Refusal { position: Size, source: TreePath, destination: TreePath, reason: RefusalReason }
 

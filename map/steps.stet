@@ -1,6 +1,15 @@
-// Takes a batch's steps one at a time, on a map or on a sketch of one.
+// A batch's steps, and how they're taken one at a time, on a map or on a sketch of one.
 
 part of inherited
+
+// One of the changes in a batch.
+pub type Step<V> =
+  | set(TreePath, V)
+  | block(TreePath)
+  | pin(TreePath, V)
+  | clear(TreePath)
+  | remove(TreePath)          // Clears the path, and all those beneath it.
+  | move(TreePath, TreePath)  // Takes the settings on and beneath the first path to the second.
 
 // Takes the steps until one is refused, with no report.
 fn PathMap.run(edit self, take steps: List<Step<V>>) fails Refusal {
